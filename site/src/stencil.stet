@@ -1,0 +1,112 @@
+// A stencil, which can be moved and turned but can never leave the wall.
+import ./picture { Door, Picture, Square, door_count, side, square_of }
+
+pub type Span = Int where 1 <= it <= side
+
+// Quarter turns, clockwise.
+pub type Turns = Int where 0 <= it <= 3
+
+// A stencil's squares as it was cut, measured from the corner of the box around them.
+pub type Shape {
+  pub readonly width: Span,
+  pub readonly height: Span,
+  pub readonly squares: List<Square>,
+}
+  claim every square in @squares { 0 <= square.column < @width and 0 <= square.row < @height }
+
+// How a stencil is turned, and where the top left corner of its box then is.
+pub data Pose { turns: Turns = 0, column: Int = 0, row: Int = 0 }
+
+pub fn Shape.width_after(self, turns: Turns) -> Span {
+  if turns % 2 == 0 { @width } else { @height }
+}
+
+pub fn Shape.height_after(self, turns: Turns) -> Span {
+  if turns % 2 == 0 { @height } else { @width }
+}
+
+pub spec fn fits(shape: Shape, pose: Pose) -> Bool {
+  0 <= pose.column <= side - shape.width_after(pose.turns)
+    and 0 <= pose.row <= side - shape.height_after(pose.turns)
+}
+
+pub type Stencil { pub readonly shape: Shape, pub readonly pose: Pose }
+  claim fits(@shape, @pose)
+
+// The stencil that covers just these doors, or none if there aren't any.
+pub fn Stencil.covering(doors: Picture) -> Stencil? {
+  squares = doors.squares()
+  columns = squares.map(square => square.column)
+  rows = squares.map(square => square.row)
+  (left, right) = (try columns.min(), try columns.max())
+  (top, bottom) = (try rows.min(), try rows.max())
+  shape = Shape {
+    width: right - left + 1,
+    height: bottom - top + 1,
+    squares: squares.map(square => Square { column: square.column - left, row: square.row - top }),
+  }
+
+  Stencil { shape, pose: Pose { column: left, row: top } }
+}
+
+pub fn Stencil.width(self) -> Span { @shape.width_after(@pose.turns) }
+pub fn Stencil.height(self) -> Span { @shape.height_after(@pose.turns) }
+
+// A pose that would hang over an edge is pushed back onto the wall.
+pub fn Stencil.posed(self, pose: Pose) -> Stencil {
+  claim result.shape == @shape and result.pose.turns == pose.turns
+  claim if fits(@shape, pose) { result.pose == pose }
+
+  column = pose.column.clamp(0, side - @shape.width_after(pose.turns))
+  row = pose.row.clamp(0, side - @shape.height_after(pose.turns))
+  Stencil { shape: @shape, pose: Pose { turns: pose.turns, column, row } }
+}
+
+// Turns it about its middle. Halves round toward zero, so that repeated turns don't drift.
+pub fn Stencil.turned(self) -> Stencil {
+  claim result.shape == @shape and result.pose.turns == (@pose.turns + 1) % 4
+
+  shift = (@width() - @height()) / 2
+  @posed(Pose {
+    turns: (@pose.turns + 1) % 4,
+    column: @pose.column + shift,
+    row: @pose.row - shift,
+  })
+}
+
+// Where one of the shape's squares lands.
+fn Stencil.landing(self, square: Square) -> Square {
+  (from_right, from_bottom) = (@shape.width - 1 - square.column, @shape.height - 1 - square.row)
+  (across, down) = match @pose.turns {
+    0 => (square.column, square.row)
+    1 => (from_bottom, square.column)
+    2 => (from_right, from_bottom)
+    else => (square.row, from_right)
+  }
+
+  Square { column: @pose.column + across, row: @pose.row + down }
+}
+
+// No two squares of a stencil ever land on the same door.
+pub proof fn squares_stay_apart(stencil: Stencil, a: Square, b: Square) {
+  require stencil.shape.squares.has(a) and stencil.shape.squares.has(b)
+  claim (stencil.landing(a) == stencil.landing(b)) == (a == b)
+}
+
+pub fn Stencil.squares(self) -> List<Square> {
+  // The whole stencil is there, and all of it is on the wall.
+  claim result.size == @shape.squares.size
+  claim every square in result { 0 <= square.column < 10 and 0 <= square.row < 10 }
+
+  @shape.squares.map(square => @landing(square))
+}
+
+pub fn Stencil.covers(self, door: Door) -> Bool { @squares().has(square_of(door)) }
+
+// The doors that it covers.
+pub fn Stencil.footprint(self) -> Picture {
+  claim every door in 0..door_count { result.has(door) == @covers(door) }
+
+  squares = @squares()
+  Picture.of(door => squares.has(square_of(door)))
+}
