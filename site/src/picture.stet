@@ -49,6 +49,12 @@ pub fn Picture.has_square(self, square: Square) -> Bool {
 
 pub fn Picture.size(self) -> Int { @doors.count(is_open => is_open) }
 
+pub fn Picture.is_blank(self) -> Bool {
+  claim result == every door in 0..door_count { not @has(door) }
+
+  not @doors.has(true)
+}
+
 pub fn Picture.squares(self) -> List<Square> {
   claim every square in result { square.is_on_wall() }
 

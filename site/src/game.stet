@@ -1,0 +1,85 @@
+// One puzzle as it's being played.
+import ./picture { Picture, door_count }
+import ./stencil { Pose, Stencil, fits }
+import ./wall { layers_over, open_doors }
+
+// A stencil keeps its pose while it's off the wall, in its student's hands.
+pub data Piece { stencil: Stencil, is_laid: Bool = false }
+
+pub type Game { pub readonly solution: List<Stencil>, pub readonly pieces: List<Piece> }
+  // No move adds a stencil, loses one or changes its shape.
+  claim @pieces.size == @solution.size
+  claim every index in 0..@pieces.size { @pieces[index].stencil.shape == @solution[index].shape }
+
+pub fn Game.new(solution: [Stencil]) -> Game {
+  claim result.solution == solution
+  claim every piece in result.pieces { not piece.is_laid }
+
+  Game { solution, pieces: solution.map(stencil => Piece { stencil: disguised(stencil) }) }
+}
+
+// A stencil starts out turned and near the middle, so that it doesn't give its place away.
+fn disguised(stencil: Stencil) -> Stencil {
+  stencil.posed(Pose { turns: 1 + stencil.shape.squares.size % 3, column: 2, row: 2 })
+}
+
+pub fn Game.target(self) -> Picture { open_doors(@solution) }
+
+pub fn Game.laid(self) -> List<Stencil> {
+  @pieces.filter(piece => piece.is_laid).map(piece => piece.stencil)
+}
+
+pub fn Game.wall(self) -> Picture { open_doors(@laid()) }
+
+pub fn Game.wrong_doors(self) -> Picture { @wall().flipped_by(@target()) }
+
+// Any arrangement that makes the picture wins, whether or not it's the known one.
+pub fn Game.is_won(self) -> Bool {
+  spec uses_every_stencil = every piece in @pieces { piece.is_laid }
+  spec shows_the_picture = every door in 0..door_count {
+    (layers_over(@laid(), door) % 2 == 1) == @target().has(door)
+  }
+
+  claim result == (uses_every_stencil and shows_the_picture)
+
+  @pieces.all(piece => piece.is_laid) and @wrong_doors().is_blank()
+}
+
+// Lays a stencil on the wall, or moves it there, as near to `pose` as it fits.
+pub fn Game.lay(edit self, index: Size, pose: Pose) {
+  require index < @pieces.size
+  claim @pieces[index].is_laid and changes_only(index, old self, self)
+  claim if fits(@solution[index].shape, pose) { @pieces[index].stencil.pose == pose }
+
+  @pieces[index] = Piece { stencil: @pieces[index].stencil.posed(pose), is_laid: true }
+}
+
+pub fn Game.take_back(edit self, index: Size) {
+  require index < @pieces.size
+  claim not @pieces[index].is_laid and changes_only(index, old self, self)
+
+  @pieces[index].is_laid = false
+}
+
+pub fn Game.turn(edit self, index: Size) {
+  require index < @pieces.size
+  claim changes_only(index, old self, self)
+
+  @pieces[index].stencil = @pieces[index].stencil.turned()
+}
+
+spec fn changes_only(index: Int, before: Game, after: Game) -> Bool {
+  after.solution == before.solution and every other in 0..before.pieces.size {
+    other == index or after.pieces.get(other) == before.pieces.get(other)
+  }
+}
+
+// Every game can be won from any position, by the same move that a player makes.
+pub fn Game.solved(self) -> Game {
+  claim result.is_won() and result.solution == @solution
+
+  var game = self
+  for index, goal in @solution { game.lay(index, goal.pose) }
+
+  game
+}
