@@ -51,9 +51,9 @@ pub fn Outlines.percent_cancelled(self) -> Int {
 
 pub table Grade | title: Str  | least_percent: Int {
   freshman      | "Freshman"  | 0
-  sophomore     | "Sophomore" | 25
-  junior        | "Junior"    | 40
-  senior        | "Senior"    | 55
+  sophomore     | "Sophomore" | 30
+  junior        | "Junior"    | 45
+  senior        | "Senior"    | 60
 }
 
 pub fn Outlines.grade(self) -> Grade {

@@ -26,7 +26,7 @@ test "what cancels is the pairs of outlines along each edge" (sketches: List<Ske
 }
 
 test "each grade starts exactly at its share" {
-  grades = [0, 249, 250, 399, 400, 549, 550, 1000].map(
+  grades = [0, 299, 300, 449, 450, 599, 600, 1000].map(
     cancelled => Outlines { total: 1000, cancelled }.grade()
   )
   expect grades
