@@ -1,6 +1,6 @@
 // The puzzles that come with the page.
 import ./difficulty { Outlines }
-import ./picture { Door, Picture }
+import ./picture { Picture }
 import ./stencil { Stencil }
 
 // A locker lights up in one of these once its picture is finished.
@@ -20,10 +20,6 @@ pub table Paint | letter: Char | color: Literal {
 pub data Puzzle { title: Text, solution: List<Stencil>, paints: List<Paint?> = [] }
 
 pub fn Puzzle.outlines(self) -> Outlines { Outlines.of(@solution) }
-
-pub fn Puzzle.paint(self, door: Door) -> Paint {
-  if @paints.get(door) is some(some(paint)) { paint } else { :yellow }
-}
 
 // Each puzzle there is a title and ten rows. A row has the painted picture, an equals sign, and
 // then each stencil in its place.

@@ -20,4 +20,4 @@ test "no two puzzles have the same title" {
   expect Set.of(yearbook.map(puzzle => puzzle.title)).size == yearbook.size
 }
 
-expect yearbook[0].paint(44) == :blue and yearbook[0].paint(40) == :white
+expect yearbook[0].paints[44] == :blue and yearbook[0].paints[40] == :white

@@ -1,0 +1,26 @@
+// What the page tests see and do. Lockers go by the numbers on their doors, from 1 to 100.
+import test_tabs { BrowserTab, css }
+
+fn numbers(tab: BrowserTab, selector: Str) -> List<Int> {
+  tab.texts(css(selector)).map(text => text.to_int() else panic("a door has a number"))
+}
+
+pub fn open_lockers(tab: BrowserTab) -> List<Int> { numbers(tab, ".locker.open text") }
+pub fn dotted_lockers(tab: BrowserTab) -> List<Int> { numbers(tab, ".locker.dotted text") }
+
+// The numbers of the lockers in a drawing whose first line is row `top` of the wall.
+pub fn lockers(top: Int, rows: [Str]) -> List<Int> {
+  var found = List<Int>()
+  for row, line in rows {
+    for column, mark in line.bytes {
+      if mark == '#' { found.push((top + row) * 10 + column + 1) }
+    }
+  }
+
+  found
+}
+
+// The first puzzle's picture.
+pub fn eye() -> List<Int> {
+  lockers(2, ["...####", ".###..###", "###.##.###", "###.##.###", ".###..###", "...####"])
+}
