@@ -1,21 +1,14 @@
-import ./corridor { Corridor }
-import ./game { Game }
-import ./goal { Goal }
-import ./lockers { Lockers }
+import ./play { Play }
 import ./puzzles { yearbook }
 
-view Page() {
-  live game = Game(yearbook[0].solution)
-
+view School(children: view()) {
   <div class="school">
     <header><a class="name" href="/">"Open, " <span>"Shut,"</span> " Open"</a></header>
-    <Corridor>
-      view poster() {
-        <Goal puzzle={yearbook[0]} caption="Puzzle 1 of {yearbook.size}"/>
-      }
-      view wall() {
-        <Lockers open={@game.wall()} dotted={@game.wrong_doors()}/>
-      }
-    </Corridor>
+    children()
   </div>
+}
+
+view Page() at "/" in School {
+  <title>"Open, Shut, Open"</title>
+  <Play puzzle={yearbook[0]} caption="Puzzle 1 of {yearbook.size}"/>
 }

@@ -4,7 +4,7 @@
   grid-template:
     ". poster wall panel ." auto
     "floor floor floor floor floor" 1fr
-    / 1fr minmax(12rem, 16rem) auto minmax(15rem, 19rem) 1fr;
+    / 1fr minmax(14rem, 18rem) auto minmax(14rem, 18rem) 1fr;
   column-gap: clamp(1rem, 2.2vw, 2.5rem);
   padding-top: 1.25rem;
   overflow-x: clip;

@@ -24,3 +24,12 @@ pub fn lockers(top: Int, rows: [Str]) -> List<Int> {
 pub fn eye() -> List<Int> {
   lockers(2, ["...####", ".###..###", "###.##.###", "###.##.###", ".###..###", "...####"])
 }
+
+pub fn standing_of(tab: BrowserTab) -> Text { tab.texts(css("#standing")).join("") }
+
+pub fn press_keys(tab: BrowserTab, keys: Str) {
+  for key in keys.words() { tab.press(key) }
+}
+
+// These keys win the first puzzle.
+pub const eye_keys = "r up left left n up right down n up right right down down"

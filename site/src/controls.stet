@@ -1,0 +1,40 @@
+// The buttons under the wall, and the keys.
+import icons { Icon }
+import widgets/shortcuts { Command }
+import ./session { session }
+
+pub type Action = next | left | right | up | down | turn | take_back | undo | redo
+
+pub const commands: List<Command<Action>> = [
+  Command { id: :next, label: "Choose the next stencil", keys: "n" },
+  Command { id: :left, label: "Move it left", keys: "left" },
+  Command { id: :right, label: "Move it right", keys: "right" },
+  Command { id: :up, label: "Move it up", keys: "up" },
+  Command { id: :down, label: "Move it down", keys: "down" },
+  Command { id: :turn, label: "Turn it", keys: "r" },
+  Command { id: :take_back, label: "Take it off the wall", keys: "backspace" },
+  Command { id: :undo, label: "Undo", keys: "mod+z" },
+  Command { id: :redo, label: "Redo", keys: "mod+shift+z" },
+]
+
+pub view Toolbar(play: session) {
+  live is_laid = play.game.pieces[play.chosen].is_laid
+
+  <div class="tools">
+    <button aria-label="Turn" on.click={play.turn()}>
+      <Icon name={icons.rotate_cw_square}/><span>"Turn"</span>
+    </button>
+    <button aria-label="Take off" disabled={not @is_laid} on.click={play.take_back()}>
+      <Icon name={icons.square_minus}/><span class="spare">"Take off"</span>
+    </button>
+    <button aria-label="Undo" disabled={not play.can_undo} on.click={play.undo_move()}>
+      <Icon name={icons.undo_2}/><span class="spare">"Undo"</span>
+    </button>
+    <button aria-label="Redo" disabled={not play.can_redo} on.click={play.redo_move()}>
+      <Icon name={icons.redo_2}/><span class="spare">"Redo"</span>
+    </button>
+    <button aria-label="Clear" disabled={play.game.laid().is_empty()} on.click={play.start_over()}>
+      <Icon name={icons.eraser}/><span class="spare">"Clear"</span>
+    </button>
+  </div>
+}

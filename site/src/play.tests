@@ -1,0 +1,49 @@
+import test_tabs { css, open_tab }
+import ./player { dotted_lockers, eye, lockers, open_lockers, press_keys, standing_of }
+import ./samples { stencil_of }
+import ./stencil { Pose }
+
+test "a door opens, shuts and opens again as stencils pile up" with test_tabs {
+  tab = open_tab("/")
+  expect standing_of(tab) == "3 stencils to lay · 36 dotted doors to flip"
+  press_keys(tab, "r up left left")
+  expect open_lockers(tab).has(45)
+  expect dotted_lockers(tab) == lockers(3, ["....##", "...#..#", "...#..#", "....##"])
+  press_keys(tab, "n up right down")
+  expect not open_lockers(tab).has(45)
+  expect standing_of(tab) == "1 stencil to lay · 4 dotted doors to flip"
+  press_keys(tab, "n up right right down")
+  expect open_lockers(tab).has(45) and dotted_lockers(tab) == [35, 36, 55, 56]
+  expect standing_of(tab) == "Every stencil is on · 4 dotted doors to flip"
+}
+
+test "a stencil stops at the edge, and pushing at it isn't a move to undo" with test_tabs {
+  tab = open_tab("/")
+  tab.focus("Cleo's stencil")
+  press_keys(tab, "up up up up up")
+  expect open_lockers(tab) == [3, 4, 13, 14]
+  expect tab.attribute("Cleo's stencil", "aria-description")
+    == "2 wide and 2 high, at row 1 and column 3"
+  tab.press("ctrl+z")
+  expect open_lockers(tab) == [13, 14, 23, 24]
+  tab.click("Redo")
+  expect open_lockers(tab) == [3, 4, 13, 14] and tab.is_disabled("Redo")
+}
+
+test "taking a stencil off and clearing the wall can both be undone" with test_tabs {
+  tab = open_tab("/")
+  button = each("Take off", "Clear")
+  expect tab.is_disabled(button) and tab.is_disabled("Undo")
+  press_keys(tab, "n n up")
+  tab.click(button)
+  expect open_lockers(tab) == [] and dotted_lockers(tab) == eye()
+  expect tab.count(css(".laid")) == 0
+  tab.click("Undo")
+  expect open_lockers(tab) == [23, 24, 33, 34] and tab.count(css(".laid")) == 1
+}
+
+test "a finished picture with stencils left over says why it isn't a win" {
+  var game = Game([stencil_of(["##"]), stencil_of(["#"]), stencil_of(["#"])])
+  game.lay(0, Pose {})
+  expect standing(game) == "That's the picture, but every stencil must be used."
+}

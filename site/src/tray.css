@@ -1,0 +1,28 @@
+.tray { --rows: 3; display: grid; grid-template-columns: 1fr 1fr; gap: 0.6rem; }
+.crowded { --rows: 4; }
+
+.holder {
+  display: grid;
+  grid-template-columns: 100%;
+  justify-items: center;
+  gap: 0;
+  padding: 0.3rem 0.5rem 0.5rem;
+  border-radius: var(--radius);
+  background: var(--paper);
+  box-shadow: var(--lift);
+  cursor: grab;
+  touch-action: none;
+  user-select: none;
+  -webkit-user-select: none;
+}
+
+.holder[aria-current] { box-shadow: 0 0 0 3px var(--own), var(--lift); }
+.owner { justify-self: start; display: flex; align-items: center; gap: 0.3rem; font-weight: 600; }
+.shape { width: min(100%, var(--wall-size) / var(--rows) - 3.2rem); transition: opacity 0.2s; }
+.away .shape { opacity: 0.25; }
+
+@media (max-width: 56rem) {
+  .tray { display: flex; flex-wrap: wrap; justify-content: center; gap: 0.5rem; }
+  .holder { width: calc(25% - 0.4rem); padding: 0.1rem 0.3rem 0.3rem; font-size: 0.75rem; }
+  .shape { width: min(100%, 3.6rem); }
+}
