@@ -3,7 +3,7 @@ import icons { Icon }
 import widgets/shortcuts { Command }
 import ./session { session }
 
-pub type Action = next | left | right | up | down | turn | take_back | undo | redo
+pub type Action = next | left | right | up | down | turn | take_back | cancel | undo | redo
 
 pub const commands: List<Command<Action>> = [
   Command { id: :next, label: "Choose the next stencil", keys: "n" },
@@ -13,6 +13,7 @@ pub const commands: List<Command<Action>> = [
   Command { id: :down, label: "Move it down", keys: "down" },
   Command { id: :turn, label: "Turn it", keys: "r" },
   Command { id: :take_back, label: "Take it off the wall", keys: "backspace" },
+  Command { id: :cancel, label: "Cancel a drag", keys: "escape" },
   Command { id: :undo, label: "Undo", keys: "mod+z" },
   Command { id: :redo, label: "Redo", keys: "mod+shift+z" },
 ]

@@ -1,9 +1,18 @@
 // The wall of lockers, drawn large or small.
+import page
+import ./grip { Point }
 import ./paths { unit }
 import ./picture { Door, Picture, door_count, side, square_of }
 import ./puzzles { Paint }
 
 pub const wall_width = side * unit
+
+// Where the pointer is in relation to the wall, whichever element heard it.
+pub fn point_of(event: PointerEvent) -> Point {
+  box = page.rect("#wall") else panic("the wall isn't drawn")
+  scale = F64(side) / box.width
+  Point { x: (event.client_x - box.x) * scale, y: (event.client_y - box.y) * scale }
+}
 
 // Doors in `dotted` get a dot, and the children are drawn over the lockers.
 pub view Lockers(

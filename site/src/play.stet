@@ -1,14 +1,12 @@
 // The screen on which a puzzle is played.
 import widgets/shortcuts
+import ./board { Board }
 import ./controls { Action, Toolbar, commands }
 import ./corridor { Corridor }
-import ./cutouts { LaidStencil }
 import ./game { Game }
 import ./goal { Goal }
-import ./lockers { Lockers }
 import ./puzzles { Puzzle }
 import ./session { session }
-import ./students { student_at }
 import ./tray { Tray }
 
 pub view Play(puzzle: Puzzle, caption: Str) {
@@ -24,6 +22,7 @@ pub view Play(puzzle: Puzzle, caption: Str) {
       :down => @play.nudge(0, 1)
       :turn => @play.turn()
       :take_back => @play.take_back()
+      :cancel => @play.cancel_drag()
       :undo => @play.undo_move()
       :redo => @play.redo_move()
     }
@@ -38,20 +37,6 @@ pub view Play(puzzle: Puzzle, caption: Str) {
       <Toolbar play={@play}/>
     }
   </Corridor>
-}
-
-view Board(play: session) {
-  <Lockers open={play.game.wall()} dotted={play.game.wrong_doors()}>
-    for index, piece in play.game.pieces key index {
-      if piece.is_laid {
-        <LaidStencil
-          stencil={piece.stencil}
-          student={student_at(index)}
-          is_chosen={index == play.chosen}
-        />
-      }
-    }
-  </Lockers>
 }
 
 fn standing(game: Game) -> Text {

@@ -1,6 +1,7 @@
 // The state of one puzzle on the screen.
 import extra/undo
 import ./game { Game }
+import ./grip { Grip, Point, stencil_under }
 import ./puzzles { Puzzle }
 import ./stencil { Pose }
 
@@ -10,14 +11,26 @@ pub helper session(puzzle: Puzzle) {
   // The stencil that the keys and the buttons act on.
   pub var chosen: Size = 0
 
+  pub var held: Grip? = none
+
+  // Other fingers are ignored while this one holds a stencil.
+  var holding_pointer = 0
+
+  // Whether the held stencil was already the chosen one when it was pressed.
+  var was_chosen = false
+
   var history = undo.History<Game>.new()
+
+  // The wall shows what letting go would do, but the game doesn't change until then.
+  pub live shown = previewed(@game, @held)
 
   pub live is_won = @game.is_won()
   pub live can_undo = @history.can_undo()
   pub live can_redo = @history.can_redo()
 
-  // Every move goes through here. One that changes nothing isn't a step to undo.
+  // Every move goes through here. It ends any drag, and isn't a step to undo if it changes nothing.
   fn play(move: pure fn(edit Game)) {
+    @held = none
     var next = copy @game
     move(edit next)
     if next == @game { return }
@@ -25,11 +38,18 @@ pub helper session(puzzle: Puzzle) {
     @game = next
   }
 
-  pub fn choose(index: Size) { @chosen = index }
+  pub fn choose(index: Size) {
+    if @held is none { @chosen = index }
+  }
 
-  pub fn choose_next() { @chosen = (@chosen + 1) % @game.pieces.size }
+  pub fn choose_next() { choose((@chosen + 1) % @game.pieces.size) }
 
   pub fn turn() {
+    if edit @held is some(held) {
+      held.turn()
+      return
+    }
+
     index = @chosen
     play(it => it.turn(index))
   }
@@ -50,7 +70,60 @@ pub helper session(puzzle: Puzzle) {
 
   pub fn start_over() { play(it => it = Game(it.solution)) }
 
-  pub fn undo_move() { @history.undo(edit @game) }
+  pub fn undo_move() {
+    @held = none
+    @history.undo(edit @game)
+  }
 
-  pub fn redo_move() { @history.redo(edit @game) }
+  pub fn redo_move() {
+    @held = none
+    @history.redo(edit @game)
+  }
+
+  pub fn press_in_tray(pointer: Int, index: Size, at: Point) {
+    if is_free(pointer) { hold(pointer, Grip.in_tray(@game, index, at)) }
+  }
+
+  // A press on bare lockers brings the chosen stencil there, if it isn't on the wall yet.
+  pub fn press_on_wall(pointer: Int, at: Point) {
+    if not is_free(pointer) { return }
+    if stencil_under(@game, @chosen, at) is some(index) {
+      hold(pointer, Grip.on_wall(@game, index, at))
+    } else if not @game.pieces[@chosen].is_laid {
+      hold(pointer, Grip.brought_to(@game, @chosen, at))
+    }
+  }
+
+  // If the same pointer presses again, its release was never reported.
+  fn is_free(pointer: Int) -> Bool { @held is none or pointer == @holding_pointer }
+
+  fn hold(pointer: Int, take new_grip: Grip) {
+    @was_chosen = new_grip.index == @chosen
+    @chosen = new_grip.index
+    @holding_pointer = pointer
+    @held = new_grip
+  }
+
+  pub fn drag(pointer: Int, at: Point) {
+    if pointer != @holding_pointer { return }
+    if edit @held is some(held) { held.move_to(at) }
+  }
+
+  // One tap chooses a stencil, and a tap on the chosen one turns it.
+  pub fn let_go(pointer: Int) {
+    if pointer != @holding_pointer { return }
+    ended = @held.take() else return
+    if ended.is_drag { play(it => ended.drop_in(edit it)) } else if @was_chosen { turn() }
+  }
+
+  pub fn cancel_drag() { @held = none }
+
+  pub fn lose_pointer(pointer: Int) {
+    if pointer == @holding_pointer { cancel_drag() }
+  }
+}
+
+fn previewed(take game: Game, held: Grip?) -> Game {
+  if held is some(it) and it.is_drag { it.drop_in(edit game) }
+  game
 }

@@ -1,11 +1,17 @@
 // The students wait beside the wall, each with a stencil.
 import ./cutouts { Swatch, widest_span }
 import ./game { Piece }
+import ./lockers { point_of }
 import ./session { session }
 import ./students { Portrait, student_at }
 
 pub view Tray(play: session) {
   live span = widest_span(play.game.solution)
+
+  // Enter and Space do what a tap does.
+  fn activate(index: Size) {
+    if index == play.chosen { play.turn() } else { play.choose(index) }
+  }
 
   <div class="tray" class.crowded={play.game.pieces.size > 6} role="group" aria-label="Stencils">
     for index, piece in play.game.pieces key index {
@@ -18,7 +24,14 @@ pub view Tray(play: session) {
         aria-description={whereabouts(piece)}
         aria-current={if index == play.chosen { "true" }}
         on.focus={play.choose(index)}
-        on.click={play.choose(index)}
+        on.click={if event.click_count == 0 { activate(index) }}
+        on.pointerdown={
+          if event.button == 0 { play.press_in_tray(event.id, index, point_of(event)) }
+        }
+        on.pointermove={if play.held is not none { play.drag(event.id, point_of(event)) }}
+        on.pointerup={play.let_go(event.id)}
+        on.pointercancel={play.lose_pointer(event.id)}
+        on.contextmenu={if play.held is not none { event.prevent_default() }}
       >
         <span class="owner"><Portrait student={student}/>{student.first_name}</span>
         <span class="shape"><Swatch stencil={piece.stencil} student={student} span={@span}/></span>

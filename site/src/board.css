@@ -1,0 +1,3 @@
+.board { cursor: grab; }
+.board.holding { cursor: grabbing; }
+.carried { --film: 0.5; --rim: 2px; opacity: 0.6; }

@@ -1,0 +1,45 @@
+// The wall while a puzzle is being played, with the stencils over it.
+import ./cutouts { Cutout, LaidStencil }
+import ./grip { Grip }
+import ./lockers { Lockers, point_of }
+import ./paths { unit }
+import ./session { session }
+import ./students { student_at }
+
+pub view Board(play: session) {
+  // The chosen stencil is drawn last, so that all of its outline shows.
+  live stack =
+    List.filled_by(play.game.pieces.size, index => index).sorted_by(index => index == play.chosen)
+
+  <Lockers
+    open={play.shown.wall()}
+    dotted={play.shown.wrong_doors()}
+    class="board"
+    class.holding={play.held is not none}
+    on.pointerdown={if event.button == 0 { play.press_on_wall(event.id, point_of(event)) }}
+    on.pointermove={if play.held is not none { play.drag(event.id, point_of(event)) }}
+    on.pointerup={play.let_go(event.id)}
+    on.pointercancel={play.lose_pointer(event.id)}
+    on.contextmenu={if play.held is not none { event.prevent_default() }}
+  >
+    for index in @stack {
+      piece = play.shown.pieces[index]
+      if piece.is_laid {
+        <LaidStencil
+          stencil={piece.stencil}
+          student={student_at(index)}
+          is_chosen={index == play.chosen}
+        />
+      }
+    }
+    if play.held is some(held) and held.is_drag { <Carried held={held}/> }
+  </Lockers>
+}
+
+view Carried(held: Grip) {
+  live middle = held.middle()
+
+  <g class="carried" transform="translate({@middle.x * F64(unit)} {@middle.y * F64(unit)})">
+    <Cutout stencil={held.stencil} student={student_at(held.index)}/>
+  </g>
+}

@@ -1,0 +1,120 @@
+import test_tabs { BrowserTab, css, open_tab }
+import ./player { dotted_lockers, lockers, open_lockers, press_keys }
+
+with test_tabs
+
+const wall = css("#wall")
+
+fn carry_from_tray(tab: BrowserTab, name: Str, x: F64, y: F64) {
+  tab.hover("{name}'s stencil")
+  tab.pointer_down()
+  tab.point_at(wall, x, y)
+}
+
+fn press_at(tab: BrowserTab, x: F64, y: F64) {
+  tab.point_at(wall, x, y)
+  tab.pointer_down()
+}
+
+// Cleo's stencil is two doors square, and this lays it on these lockers.
+const at_first: List<Int> = [23, 24, 33, 34]
+
+fn with_cleo_laid() -> BrowserTab {
+  tab = open_tab("/")
+  press_keys(tab, "n n up")
+  tab
+}
+
+test "the doors follow a drag from the tray, which is one move" {
+  tab = open_tab("/")
+  carry_from_tray(tab, "Cleo", 720.0, 180.0)
+  expect open_lockers(tab) == [17, 18, 27, 28]
+  tab.point_at(wall, 10.0, 990.0)
+  tab.pointer_up()
+  expect open_lockers(tab) == [81, 82, 91, 92] and tab.count(css(".carried")) == 0
+  tab.click("Undo")
+  expect open_lockers(tab) == [] and tab.is_disabled("Undo")
+}
+
+test "a stencil on the wall stays under the point that it was grabbed by" {
+  tab = with_cleo_laid()
+  press_at(tab, 390.0, 210.0)
+  tab.point_at(wall, 690.0, 310.0)
+  tab.pointer_up()
+  expect open_lockers(tab) == [36, 37, 46, 47]
+}
+
+test "a stencil that's dragged off the wall goes back to its student" {
+  tab = with_cleo_laid()
+  press_at(tab, 300.0, 300.0)
+  tab.point_at(wall, 1200.0, 300.0)
+  tab.pointer_up()
+  expect open_lockers(tab) == [] and tab.count(css(".holder.away")) == 0
+}
+
+test "a drag that never reaches the wall isn't a move" {
+  tab = open_tab("/")
+  carry_from_tray(tab, "Ben", 1200.0, 900.0)
+  tab.pointer_up()
+  expect open_lockers(tab) == [] and tab.is_disabled("Undo")
+}
+
+test "one tap chooses a stencil, a tap on bare lockers lays it, and another turns it" {
+  tab = with_cleo_laid()
+  tab.click("Take off")
+  tab.click("Ada's stencil")
+  press_at(tab, 510.0, 510.0)
+  tab.pointer_up()
+  expect open_lockers(tab)[..6] == lockers(0, ["....##", "...####"])
+  press_at(tab, 510.0, 510.0)
+  tab.pointer_up()
+  expect open_lockers(tab)[..12] == lockers(2, ["...####", ".########"])
+}
+
+test "a click and Enter each turn the chosen stencil once in the tray" {
+  tab = open_tab("/")
+  tab.click("Ada's stencil")
+  expect tab.attribute("Ada's stencil", "aria-description") == "10 wide and 6 high, off the wall"
+  tab.press("enter")
+  expect tab.attribute("Ada's stencil", "aria-description") == "6 wide and 10 high, off the wall"
+}
+
+test "a stencil can be turned in the middle of a drag" {
+  tab = open_tab("/")
+  carry_from_tray(tab, "Ada", 500.0, 500.0)
+  tab.press("r")
+  tab.pointer_up()
+  expect dotted_lockers(tab) == [35, 36, 44, 47, 54, 57, 65, 66]
+}
+
+test "a small stencil can be pulled out from under the chosen one" {
+  tab = with_cleo_laid()
+  press_keys(tab, "right right n up")
+  press_at(tab, 500.0, 300.0)
+  tab.point_at(wall, 100.0, 100.0)
+  tab.pointer_up()
+  expect open_lockers(tab)[..4] == [1, 2, 5, 6]
+}
+
+test "Escape cancels a drag, and Undo ends one" {
+  tab = with_cleo_laid()
+  key = each("escape", "ctrl+z")
+  press_at(tab, 300.0, 300.0)
+  tab.point_at(wall, 800.0, 800.0)
+  tab.press(key)
+  tab.point_at(wall, 700.0, 700.0)
+  tab.pointer_up()
+  expect open_lockers(tab) == if key == "escape" { at_first } else { [] }
+}
+
+test "a second finger is ignored, and an interrupted touch changes nothing" {
+  tab = with_cleo_laid()
+  tab.finger_down(wall, 300.0, 300.0)
+  tab.finger_move(wall, 900.0, 900.0)
+  tab.finger_down(wall, 300.0, 300.0, finger: 2)
+  tab.finger_move(wall, 100.0, 100.0, finger: 2)
+  tab.finger_up(finger: 2)
+  expect open_lockers(tab) == [89, 90, 99, 100]
+  tab.cancel_touch()
+  expect open_lockers(tab) == at_first
+}

@@ -1,0 +1,98 @@
+// A press on a stencil, from when the pointer goes down until it lifts.
+import ./game { Game }
+import ./picture { Square, side }
+import ./stencil { Pose, Stencil }
+
+// It's measured in doors, from the wall's top left corner.
+pub data Point { x: F64 = 0.0, y: F64 = 0.0 }
+
+// A press that strays less than this is a tap.
+const tap_reach = 0.25
+
+// A stencil that's let go this near the wall still lands on it.
+const wall_reach = 0.6
+
+pub fn Point.square(self) -> Square { Square { column: whole(@x.floor()), row: whole(@y.floor()) } }
+
+fn whole(number: F64) -> Int { number.to_int_clamped(-side, 2 * side) }
+
+fn Point.minus(self, other: Point) -> Point { Point { x: @x - other.x, y: @y - other.y } }
+
+fn Point.is_near_wall(self) -> Bool {
+  min(@x, @y) >= -wall_reach and max(@x, @y) <= F64(side) + wall_reach
+}
+
+fn half_size(stencil: Stencil) -> Point {
+  Point { x: F64(stencil.width()) / 2.0, y: F64(stencil.height()) / 2.0 }
+}
+
+// The pose that puts a stencil's middle nearest to a point.
+fn centered(stencil: Stencil, middle: Point) -> Pose {
+  corner = middle.minus(half_size(stencil))
+  Pose { ..stencil.pose, column: whole(corner.x.round()), row: whole(corner.y.round()) }
+}
+
+// Where several stencils overlap, a press takes the chosen one. But it takes one that's wholly
+// inside the chosen one first, since there'd be nowhere else to press that.
+pub fn stencil_under(game: Game, chosen: Size, point: Point) -> Size? {
+  var found = List<Size>()
+  for index, piece in game.pieces {
+    if piece.is_laid and piece.stencil.squares().has(point.square()) { found.push(index) }
+  }
+
+  smallest = try found.min_by(index => game.pieces[index].stencil.squares().size)
+  if not found.has(chosen) { return smallest }
+  (inner, outer) = (game.pieces[smallest].stencil.squares(), game.pieces[chosen].stencil.squares())
+  if inner.size < outer.size and inner.all(square => outer.has(square)) { smallest } else { chosen }
+}
+
+pub type Grip {
+  pub readonly index: Size,
+  pub readonly stencil: Stencil,
+  pub readonly is_drag: Bool = false,
+  start: Point,
+  at: Point,
+  // How far the pointer is from the stencil's middle.
+  offset: Point = Point {},
+}
+
+// A stencil from the tray is held by its middle.
+pub fn Grip.in_tray(game: Game, index: Size, at: Point) -> Grip {
+  Grip { index, stencil: game.pieces[index].stencil, start: at, at }
+}
+
+pub fn Grip.brought_to(game: Game, index: Size, at: Point) -> Grip {
+  Grip { ..Grip.in_tray(game, index, at), is_drag: true }
+}
+
+pub fn Grip.on_wall(game: Game, index: Size, at: Point) -> Grip {
+  stencil = game.pieces[index].stencil
+  corner = Point { x: F64(stencil.pose.column), y: F64(stencil.pose.row) }
+  Grip { index, stencil, start: at, at, offset: at.minus(corner).minus(half_size(stencil)) }
+}
+
+pub fn Grip.middle(self) -> Point { @at.minus(@offset) }
+
+pub fn Grip.move_to(edit self, at: Point) {
+  @at = at
+  moved = at.minus(@start)
+  if max(moved.x.abs(), moved.y.abs()) > tap_reach { @is_drag = true }
+}
+
+// A stencil that's being held turns about the pointer.
+pub fn Grip.turn(edit self) {
+  @stencil = @stencil.turned()
+  @offset = Point { x: -@offset.y, y: @offset.x }
+  @is_drag = true
+}
+
+// Lets a dragged stencil go, either on the wall or away from it.
+pub fn Grip.drop_in(self, edit game: Game) {
+  if @at.is_near_wall() or @middle().is_near_wall() {
+    game.lay(@index, centered(@stencil, @middle()))
+  } else {
+    // It keeps any turns that it was given on the way.
+    game.lay(@index, @stencil.pose)
+    game.take_back(@index)
+  }
+}
