@@ -9,8 +9,8 @@
   --plaster: light-dark(#f5ead2, #1c2130);
   --mortar: light-dark(#ebdec1, #181c29);
   --paper: light-dark(#fffdf7, #2a3042);
-  --floor: light-dark(#dfc9a0, #343849);
-  --floor-tile: light-dark(#e7d4b0, #3a3f52);
+  --floor: light-dark(#9fb8ae, #343849);
+  --floor-tile: light-dark(#acc3b9, #3a3f52);
   --steel: #27677c;
   --frame: #102c39;
   --glow: #ffd95a;
@@ -19,6 +19,9 @@
   /* The wall takes what height the header and the floor leave. */
   --wall-size: clamp(20rem, min(100dvh - 13.5rem, 100vw - 36rem), 52rem);
 }
+
+h1, h2 { margin: 0; font-family: var(--font-heading); }
+p { margin: 0; }
 
 /* The corridor is built of painted blocks. */
 body {

@@ -8,33 +8,46 @@ import ./goal { Goal }
 import ./puzzles { Puzzle }
 import ./session { session }
 import ./tray { Tray }
+import ./victory { Victory }
 
 pub view Play(puzzle: Puzzle, caption: Str) {
   live play = session(puzzle)
+
+  if @play.is_won {
+    <Victory stencils={@play.game.laid()} paints={puzzle.paints}>
+      view goal() { <Goal puzzle={puzzle} caption={caption}/> }
+      <button on.click={@play.start_over()}>"Play again"</button>
+    </Victory>
+  } else {
+    <Solving play={@play}><Goal puzzle={puzzle} caption={caption}/></Solving>
+  }
+}
+
+view Solving(play: session, children: view()) {
   var listener = shortcuts.Listener()
 
   fn run(action: Action) {
     match action {
-      :next => @play.choose_next()
-      :left => @play.nudge(-1, 0)
-      :right => @play.nudge(1, 0)
-      :up => @play.nudge(0, -1)
-      :down => @play.nudge(0, 1)
-      :turn => @play.turn()
-      :take_back => @play.take_back()
-      :cancel => @play.cancel_drag()
-      :undo => @play.undo_move()
-      :redo => @play.redo_move()
+      :next => play.choose_next()
+      :left => play.nudge(-1, 0)
+      :right => play.nudge(1, 0)
+      :up => play.nudge(0, -1)
+      :down => play.nudge(0, 1)
+      :turn => play.turn()
+      :take_back => play.take_back()
+      :cancel => play.cancel_drag()
+      :undo => play.undo_move()
+      :redo => play.redo_move()
     }
   }
 
   <Corridor on.keydown={if @listener.press(event, commands) is some(action) { run(action) }}>
-    view poster() { <Goal puzzle={puzzle} caption={caption}/> }
-    view wall() { <Board play={@play}/> }
-    view panel() { <Tray play={@play}/> }
+    view poster() { children() }
+    view wall() { <Board play={play}/> }
+    view panel() { <Tray play={play}/> }
     view floor() {
-      <p id="standing" role="status">{standing(@play.game)}</p>
-      <Toolbar play={@play}/>
+      <p id="standing" role="status">{standing(play.shown)}</p>
+      <Toolbar play={play}/>
     }
   </Corridor>
 }
@@ -42,19 +55,9 @@ pub view Play(puzzle: Puzzle, caption: Str) {
 fn standing(game: Game) -> Text {
   waiting = game.pieces.count(piece => not piece.is_laid)
   wrong = game.wrong_doors().size()
-  stencils = if waiting == 0 {
-    "Every stencil is on"
-  } else {
-    "{waiting.with_noun("stencil", "stencils")} to lay"
-  }
-
-  if wrong > 0 {
-    return "{stencils} · {wrong.with_noun("dotted door", "dotted doors")} to flip"
-  }
-
-  if waiting > 0 {
-    "That's the picture, but every stencil must be used."
-  } else {
-    "That's the picture!"
-  }
+  if game.is_won() { return "That's it. Let go!" }
+  if wrong == 0 { return "That's the picture, but every stencil must be used." }
+  doors = "{wrong.with_noun("dotted door", "dotted doors")} to flip"
+  if waiting == 0 { return "Every stencil is on · {doors}" }
+  "{waiting.with_noun("stencil", "stencils")} to lay · {doors}"
 }

@@ -68,7 +68,10 @@ pub helper session(puzzle: Puzzle) {
     play(it => it.take_back(index))
   }
 
-  pub fn start_over() { play(it => it = Game(it.solution)) }
+  pub fn start_over() {
+    play(it => it = Game(it.solution))
+    @chosen = 0
+  }
 
   pub fn undo_move() {
     @held = none

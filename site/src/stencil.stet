@@ -59,7 +59,7 @@ pub fn Stencil.posed(self, pose: Pose) -> Stencil {
 
   column = pose.column.clamp(0, side - @shape.width_after(pose.turns))
   row = pose.row.clamp(0, side - @shape.height_after(pose.turns))
-  Stencil { shape: @shape, pose: Pose { turns: pose.turns, column, row } }
+  Stencil { shape: copy @shape, pose: Pose { turns: pose.turns, column, row } }
 }
 
 // Turns it about its middle. Halves round toward zero, so that repeated turns don't drift.
