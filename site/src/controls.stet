@@ -37,5 +37,8 @@ pub view Toolbar(play: session) {
     <button aria-label="Clear" disabled={play.game.laid().is_empty()} on.click={play.start_over()}>
       <Icon name={icons.eraser}/><span class="spare">"Clear"</span>
     </button>
+    <button aria-label="Hint" on.click={play.take_hint()}>
+      <Icon name={icons.lightbulb}/><span>"Hint"</span>
+    </button>
   </div>
 }

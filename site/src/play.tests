@@ -42,6 +42,14 @@ test "taking a stencil off and clearing the wall can both be undone" with test_t
   expect open_lockers(tab) == [23, 24, 33, 34] and tab.count(css(".laid")) == 1
 }
 
+test "a hint leaves a stencil that's right, and moves one that's wrong" with test_tabs {
+  tab = open_tab("/")
+  press_keys(tab, "r r r up left left n up")
+  tab.click("Hint")
+  expect dotted_lockers(tab) == [45, 46, 55, 56]
+  expect tab.texts(css(".holder[aria-current]")) == ["Ben"]
+}
+
 test "a finished picture with stencils left over says why it isn't a win" {
   var game = Game([stencil_of(["##"]), stencil_of(["#"]), stencil_of(["#"])])
   game.lay(0, Pose {})

@@ -2,6 +2,7 @@
 import extra/undo
 import ./game { Game }
 import ./grip { Grip, Point, stencil_under }
+import ./hints { next_hint }
 import ./puzzles { Puzzle }
 import ./stencil { Pose }
 
@@ -66,6 +67,12 @@ pub helper session(puzzle: Puzzle) {
   pub fn take_back() {
     index = @chosen
     play(it => it.take_back(index))
+  }
+
+  pub fn take_hint() {
+    hint = next_hint(@game) else return
+    @chosen = hint.index
+    play(it => it.lay(hint.index, hint.pose))
   }
 
   pub fn start_over() {
