@@ -18,3 +18,25 @@ header {
 }
 
 .name span { color: #7db0c0; }
+
+nav { display: flex; gap: 0.1rem; }
+
+nav :is(a, button) {
+  display: flex;
+  align-items: center;
+  gap: 0.4rem;
+  padding: 0.55rem 0.7rem;
+  border-radius: var(--radius);
+  background: none;
+  color: #dcebf0;
+  font-weight: 500;
+  text-decoration: none;
+}
+
+nav :is(a, button):hover { background: #ffffff1c; }
+header :focus-visible { outline-color: var(--glow); }
+
+@media (max-width: 44rem) {
+  nav span { display: none; }
+  nav :is(a, button) { padding: 0.7rem 2.4vw; }
+}

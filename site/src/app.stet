@@ -1,14 +1,57 @@
+// The page's frame, and the screen that each address shows.
+import icons { Icon }
+import ./gallery { Gallery }
 import ./play { Play }
 import ./puzzles { yearbook }
 
 view School(children: view()) {
   <div class="school">
-    <header><a class="name" href="/">"Open, " <span>"Shut,"</span> " Open"</a></header>
+    <header>
+      <a class="name" href="/">"Open, " <span>"Shut,"</span> " Open"</a>
+      <nav>
+        <a href="/puzzles" aria-label="Puzzles">
+          <Icon name={icons.layout_grid}/><span>"Puzzles"</span>
+        </a>
+      </nav>
+    </header>
     children()
   </div>
 }
 
 view Page() at "/" in School {
   <title>"Open, Shut, Open"</title>
-  <Play puzzle={yearbook[0]} caption="Puzzle 1 of {yearbook.size}"/>
+  <Numbered number={1}/>
+}
+
+view Puzzles() at "/puzzles" in School {
+  <title>"The yearbook · Open, Shut, Open"</title>
+  <Gallery/>
+}
+
+view OnePuzzle(number: Int) at "/puzzles/{number}" in School {
+  <title>"Puzzle {number} · Open, Shut, Open"</title>
+  if 1 <= number <= yearbook.size { <Numbered number={number}/> } else { <Missing/> }
+}
+
+view NotFound() at else in School {
+  <title>"Not found · Open, Shut, Open"</title>
+  <Missing/>
+}
+
+view Numbered(number: Int) {
+  <Play puzzle={yearbook[number - 1]} caption="Puzzle {number} of {yearbook.size}">
+    if number < yearbook.size {
+      <a class="button primary" href="/puzzles/{number + 1}">"Next puzzle"</a>
+    } else {
+      <a class="button primary" href="/puzzles">"See your yearbook"</a>
+    }
+  </Play>
+}
+
+view Missing() {
+  <main class="flow narrow">
+    <h1>"This locker is empty"</h1>
+    <p>"There's no puzzle at this address. If it came from a friend, part of it may be missing."</p>
+    <p><a class="button primary" href="/puzzles">"Choose a puzzle"</a></p>
+  </main>
 }

@@ -1,5 +1,5 @@
 import test_tabs { css, open_tab }
-import ./player { dotted_lockers, eye, open_lockers }
+import ./player { dotted_lockers, eye, open_lockers, take_hints }
 
 with test_tabs
 
@@ -13,4 +13,41 @@ test "the first screen has a hundred shut lockers, and the picture to make" {
   for locker in eye() {
     expect tab.count(css(".target .lit[x='{(locker - 1) % 10}'][y='{(locker - 1) / 10}']")) == 1
   }
+}
+
+test "the yearbook lists the puzzles by grade, and opens any of them" {
+  tab = open_tab("/")
+  tab.click("Puzzles")
+  expect tab.texts(css("h2")) == [
+    "Freshman 0% to 29% cancels",
+    "Sophomore 30% to 44% cancels",
+    "Junior 45% to 59% cancels",
+    "Senior 60% or more cancels",
+  ]
+  expect tab.count(css(".photo")) == 24
+  expect tab.texts(css("[aria-label=Sophomore] .photo"))[1] == "Secret Admirer 2 stencils · 36%"
+  tab.click(css(".photo", showing: "Secret Admirer"))
+  expect tab.texts(css(".goal"))
+    == ["Puzzle 8 of 24 Secret Admirer Sophomore 36% of the outlines cancel"]
+}
+
+test "a win leads to a fresh wall, whose keys work at once" {
+  tab = open_tab("/puzzles/1")
+  take_hints(tab, 3)
+  tab.click("Next puzzle")
+  expect tab.is_visible("Lost and Found") and open_lockers(tab) == [] and tab.is_disabled("Undo")
+  tab.press("up")
+  expect open_lockers(tab).size == 21
+}
+
+test "the last puzzle leads to the yearbook" {
+  tab = open_tab("/puzzles/24")
+  take_hints(tab, 8)
+  tab.click("See your yearbook")
+  expect tab.address() == "/puzzles"
+}
+
+test "an address with no puzzle says so" {
+  tab = open_tab(each("/puzzles/0", "/puzzles/25", "/puzzles/one", "/gym"))
+  expect tab.is_visible("This locker is empty")
 }

@@ -10,13 +10,15 @@ import ./session { session }
 import ./tray { Tray }
 import ./victory { Victory }
 
-pub view Play(puzzle: Puzzle, caption: Str) {
+// The children say where to go after a win.
+pub view Play(puzzle: Puzzle, caption: Str, children: view()) {
   live play = session(puzzle)
 
   if @play.is_won {
     <Victory stencils={@play.game.laid()} paints={puzzle.paints}>
       view goal() { <Goal puzzle={puzzle} caption={caption}/> }
       <button on.click={@play.start_over()}>"Play again"</button>
+      children()
     </Victory>
   } else {
     <Solving play={@play}><Goal puzzle={puzzle} caption={caption}/></Solving>

@@ -33,3 +33,7 @@ pub fn press_keys(tab: BrowserTab, keys: Str) {
 
 // These keys win the first puzzle.
 pub const eye_keys = "r up left left n up right down n up right right down down"
+
+pub fn take_hints(tab: BrowserTab, count: Int) {
+  for _ in 0..count { tab.click("Hint") }
+}
