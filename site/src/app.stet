@@ -2,6 +2,7 @@
 import icons { Icon }
 import ./gallery { Gallery }
 import ./play { Play }
+import ./progress
 import ./puzzles { yearbook }
 
 view School(children: view()) {
@@ -19,8 +20,11 @@ view School(children: view()) {
 }
 
 view Page() at "/" in School {
+  // This is a var so that a win doesn't whisk the puzzle away.
+  var number = progress.next_number()
+
   <title>"Open, Shut, Open"</title>
-  <Numbered number={1}/>
+  <Numbered number={@number}/>
 }
 
 view Puzzles() at "/puzzles" in School {

@@ -1,16 +1,22 @@
 // The list of puzzles, by grade.
+import icons { Icon }
 import ./difficulty { Grade }
 import ./lockers { Thumbnail }
+import ./progress { record_of }
 import ./puzzles { Puzzle, yearbook }
 import ./wall { open_doors }
 
 pub view Gallery() {
+  live solved = yearbook.count(puzzle => record_of(puzzle).mark != :unsolved)
+  live unaided = yearbook.count(puzzle => record_of(puzzle).mark == :unaided)
+
   <main class="gallery">
     <hgroup>
       <h1>"The yearbook"</h1>
       <p>
         "Start anywhere. The more of the stencils' outlines cancel, the less the picture gives away."
       </p>
+      <p class="tally">"{@solved} of {yearbook.size} solved, {@unaided} without a hint"</p>
     </hgroup>
     for grade in Grade.all {
       <section aria-label={grade.title}>
@@ -31,9 +37,24 @@ fn share_of(grade: Grade) -> Text {
 }
 
 view Photo(number: Int, puzzle: Puzzle) {
-  <a class="photo" href="/puzzles/{number}">
-    <Thumbnail picture={open_doors(puzzle.solution)} label="Puzzle {number}"/>
+  live mark = record_of(puzzle).mark
+
+  <a class="photo {@mark.name}" href="/puzzles/{number}">
+    <Thumbnail
+      picture={open_doors(puzzle.solution)}
+      label="Puzzle {number}"
+      paints={if @mark == :unsolved { [] } else { puzzle.paints }}
+    />
     <strong>{puzzle.title}</strong>
     <small>"{puzzle.solution.size} stencils · {puzzle.outlines().percent_cancelled()}%"</small>
+    match @mark {
+      :unsolved => {}
+      :with_hints => <span class="sticker" role="img" aria-label="Solved with hints">
+        <Icon name={icons.check}/>
+      </span>
+      :unaided => <span class="sticker" role="img" aria-label="Solved without a hint">
+        <Icon name={icons.star}/>
+      </span>
+    }
   </a>
 }

@@ -17,7 +17,7 @@ pub view Play(puzzle: Puzzle, caption: Str, children: view()) {
   if @play.is_won {
     <Victory stencils={@play.game.laid()} paints={puzzle.paints}>
       view goal() { <Goal puzzle={puzzle} caption={caption}/> }
-      <button on.click={@play.start_over()}>"Play again"</button>
+      <button on.click={@play.play_again()}>"Play again"</button>
       children()
     </Victory>
   } else {

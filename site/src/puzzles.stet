@@ -17,7 +17,8 @@ pub table Paint | letter: Char | color: Literal {
 }
 
 // A puzzle has no picture apart from what its solution makes, so it can always be solved.
-pub data Puzzle { title: Text, solution: List<Stencil>, paints: List<Paint?> = [] }
+// Progress is saved under its `id`.
+pub data Puzzle { id: Text, title: Text, solution: List<Stencil>, paints: List<Paint?> = [] }
 
 pub fn Puzzle.outlines(self) -> Outlines { Outlines.of(@solution) }
 
@@ -43,5 +44,5 @@ fn read_puzzle(text: Str) -> Puzzle {
     }
   }
 
-  Puzzle { title: lines[0], solution, paints }
+  Puzzle { id: lines[0], title: lines[0], solution, paints }
 }

@@ -3,11 +3,13 @@ import extra/undo
 import ./game { Game }
 import ./grip { Grip, Point, stencil_under }
 import ./hints { next_hint }
+import ./progress
 import ./puzzles { Puzzle }
 import ./stencil { Pose }
 
 pub helper session(puzzle: Puzzle) {
-  pub var game = Game(puzzle.solution)
+  pub var game = progress.record_of(puzzle).resume(Game(puzzle.solution))
+  var took_hint = progress.record_of(puzzle).took_hint
 
   // The stencil that the keys and the buttons act on.
   pub var chosen: Size = 0
@@ -37,7 +39,10 @@ pub helper session(puzzle: Puzzle) {
     if next == @game { return }
     @history.record(@game)
     @game = next
+    save()
   }
+
+  fn save() { progress.save(puzzle, @game, @took_hint) }
 
   pub fn choose(index: Size) {
     if @held is none { @chosen = index }
@@ -71,6 +76,7 @@ pub helper session(puzzle: Puzzle) {
 
   pub fn take_hint() {
     hint = next_hint(@game) else return
+    @took_hint = true
     @chosen = hint.index
     play(it => it.lay(hint.index, hint.pose))
   }
@@ -80,14 +86,21 @@ pub helper session(puzzle: Puzzle) {
     @chosen = 0
   }
 
+  // This is a new attempt, so it can't be undone into the one that was won.
+  pub fn play_again() {
+    @took_hint = false
+    start_over()
+    @history.clear()
+  }
+
   pub fn undo_move() {
     @held = none
-    @history.undo(edit @game)
+    if @history.undo(edit @game) { save() }
   }
 
   pub fn redo_move() {
     @held = none
-    @history.redo(edit @game)
+    if @history.redo(edit @game) { save() }
   }
 
   pub fn press_in_tray(pointer: Int, index: Size, at: Point) {

@@ -1,4 +1,5 @@
 // A stencil, which can be moved and turned but can never leave the wall.
+import json { Json }
 import ./picture { Door, Picture, Square, door_count, side, square_of }
 
 pub type Span = Int where 1 <= it <= side
@@ -16,6 +17,7 @@ pub type Shape {
 
 // How a stencil is turned, and where the top left corner of its box then is.
 pub data Pose { turns: Turns = 0, column: Int = 0, row: Int = 0 }
+Pose is Json
 
 pub fn Shape.width_after(self, turns: Turns) -> Span {
   if turns % 2 == 0 { @width } else { @height }

@@ -1,0 +1,27 @@
+// The player's records, which the browser keeps.
+import json { Json }
+import storage
+import ./game { Game }
+import ./puzzles { Puzzle, yearbook }
+import ./record { Record }
+
+data Progress { records: Map<Text, Record> = Map() }
+Progress is Json
+
+live saved = storage.slot("progress", Progress {})
+
+pub fn record_of(puzzle: Puzzle) -> Record { @saved.value.records.get(puzzle.id) else Record {} }
+
+pub fn save(puzzle: Puzzle, game: Game, took_hint: Bool) {
+  @saved.change(it => {
+    edit kept = it.records.get_or_insert(puzzle.id, Record {})
+    kept = kept.after(game, took_hint)
+  })
+}
+
+// The number of the first puzzle that's still to be solved, or of the last if they all are.
+pub fn next_number() -> Int {
+  index =
+    yearbook.find_where(puzzle => record_of(puzzle).mark == :unsolved) else return yearbook.size
+  index + 1
+}

@@ -1,0 +1,66 @@
+import test_tabs { css, open_blank_tab, open_tab }
+import ./player { eye_keys, open_lockers, press_keys, standing_of, take_hints }
+
+with test_tabs
+
+test "a half-finished wall is still there after a reload" {
+  tab = open_tab("/")
+  press_keys(tab, "r n n up right")
+  tab.reload()
+  expect open_lockers(tab) == [24, 25, 34, 35]
+  expect tab.attribute("Ada's stencil", "aria-description") == "10 wide and 6 high, off the wall"
+}
+
+test "wins in two tabs are both kept, and the first screen moves on" {
+  (first, second) = (open_tab("/"), open_tab("/puzzles/2"))
+  take_hints(second, 1)
+  press_keys(first, eye_keys)
+  take_hints(second, 2)
+  expect first.is_visible("Hall Monitor") and first.is_visible("Solved!")
+  first.click("Puzzles")
+  expect first.texts(css(".tally")) == ["2 of 24 solved, 1 without a hint"]
+  expect first.texts(css(".photo.unaided strong")) == ["Hall Monitor"]
+  expect first.texts(css(".photo.with_hints strong")) == ["Lost and Found"]
+  first.visit("/")
+  expect first.is_visible("Math Class")
+}
+
+test "a hint still counts after Clear and a reload, but not in a new game" {
+  tab = open_tab("/")
+  marks = open_tab("/puzzles")
+  expect marks.texts(css(".tally")) == ["0 of 24 solved, 0 without a hint"]
+  take_hints(tab, 1)
+  tab.click("Clear")
+  tab.reload()
+  press_keys(tab, eye_keys)
+  expect marks.texts(css(".tally")) == ["1 of 24 solved, 0 without a hint"]
+  tab.click("Play again")
+  expect tab.is_disabled("Undo")
+  press_keys(tab, eye_keys)
+  tab.click("Play again")
+  take_hints(tab, 3)
+  expect marks.texts(css(".tally")) == ["1 of 24 solved, 1 without a hint"]
+}
+
+test "a saved stencil that's off the wall is pushed back onto it" {
+  waiting = `{"pose":{},"is_laid":false}`
+  astray = `{"pose":{"column":99,"row":-5},"is_laid":true}`
+  tab = open_blank_tab()
+  tab.store(
+    :local,
+    "progress",
+    `{"records":{"Hall Monitor":{"layout":` + "[{waiting},{waiting},{astray}]" + `}}}`,
+  )
+  tab.visit("/")
+  expect open_lockers(tab) == [9, 10, 19, 20]
+}
+
+test "the game can be played when storage is unreadable and full" {
+  tab = open_blank_tab()
+  tab.store(:local, "progress", "nonsense")
+  tab.set_storage_full(true)
+  tab.visit("/")
+  expect standing_of(tab) == "3 stencils to lay · 36 dotted doors to flip"
+  press_keys(tab, eye_keys)
+  expect tab.is_visible("Solved!")
+}
