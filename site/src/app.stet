@@ -1,9 +1,10 @@
 // The page's frame, and the screen that each address shows.
 import icons { Icon }
 import ./gallery { Gallery }
+import ./links
 import ./play { Play }
 import ./progress
-import ./puzzles { yearbook }
+import ./puzzles { Puzzle, yearbook }
 
 view School(children: view()) {
   <div class="school">
@@ -35,6 +36,19 @@ view Puzzles() at "/puzzles" in School {
 view OnePuzzle(number: Int) at "/puzzles/{number}" in School {
   <title>"Puzzle {number} · Open, Shut, Open"</title>
   if 1 <= number <= yearbook.size { <Numbered number={number}/> } else { <Missing/> }
+}
+
+view Shared(code: Text, title: Text = "") at "/shared/{code}" in School {
+  live name = if title.is_blank() { "Untitled" } else { title.first_bytes(160) }
+
+  <title>"{@name} · Open, Shut, Open"</title>
+  if links.decode(code) is some(solution) {
+    <Play puzzle={Puzzle { id: code, title: @name, solution }} caption="A homemade puzzle">
+      <a class="button primary" href="/puzzles">"More puzzles"</a>
+    </Play>
+  } else {
+    <Missing/>
+  }
 }
 
 view NotFound() at else in School {

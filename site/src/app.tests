@@ -48,6 +48,16 @@ test "the last puzzle leads to the yearbook" {
 }
 
 test "an address with no puzzle says so" {
-  tab = open_tab(each("/puzzles/0", "/puzzles/25", "/puzzles/one", "/gym"))
+  tab = open_tab(each("/puzzles/0", "/puzzles/25", "/puzzles/one", "/shared/2-ff", "/gym"))
   expect tab.is_visible("This locker is empty")
+}
+
+test "a link holds a whole puzzle" {
+  // These are bars over lockers 1 to 3 and 2 to 4, so 8 of their 16 sides cancel.
+  rest = "0".repeat(24)
+  tab = open_tab("/shared/2-7{rest}-e{rest}?title=Two%20dots")
+  expect tab.texts(css(".goal")) == ["A homemade puzzle Two dots Junior 50% of the outlines cancel"]
+  expect dotted_lockers(tab) == [1, 4]
+  take_hints(tab, 2)
+  expect tab.is_visible("Solved!")
 }
