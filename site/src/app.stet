@@ -1,10 +1,12 @@
 // The page's frame, and the screen that each address shows.
 import icons { Icon }
+import widgets/toasts
 import ./gallery { Gallery }
 import ./links
 import ./play { Play }
 import ./progress
 import ./puzzles { Puzzle, yearbook }
+import ./workshop { Workshop }
 
 view School(children: view()) {
   <div class="school">
@@ -14,9 +16,13 @@ view School(children: view()) {
         <a href="/puzzles" aria-label="Puzzles">
           <Icon name={icons.layout_grid}/><span>"Puzzles"</span>
         </a>
+        <a href="/make" aria-label="Make one">
+          <Icon name={icons.scissors}/><span>"Make one"</span>
+        </a>
       </nav>
     </header>
     children()
+    <toasts.ToastList/>
   </div>
 }
 
@@ -36,6 +42,11 @@ view Puzzles() at "/puzzles" in School {
 view OnePuzzle(number: Int) at "/puzzles/{number}" in School {
   <title>"Puzzle {number} · Open, Shut, Open"</title>
   if 1 <= number <= yearbook.size { <Numbered number={number}/> } else { <Missing/> }
+}
+
+view Make() at "/make" in School {
+  <title>"Make a puzzle · Open, Shut, Open"</title>
+  <Workshop/>
 }
 
 view Shared(code: Text, title: Text = "") at "/shared/{code}" in School {

@@ -1,0 +1,66 @@
+import test_tabs { BrowserTab, css, open_tab, wait }
+import ./player { dotted_lockers, open_lockers, press_keys, standing_of, take_hints }
+
+with test_tabs
+
+const surface = css("#wall")
+const staircase: List<Int> = [1, 2, 12, 13, 23, 24, 34, 35]
+
+fn with_a_staircase() -> BrowserTab {
+  tab = open_tab("/make")
+  tab.focus(surface)
+  press_keys(tab, "up left " + "space right space down ".repeat(4))
+  tab
+}
+
+fn cut_in_two(tab: BrowserTab) {
+  tab.type("Stencils", "2")
+  tab.click("Cut into stencils")
+  wait(1s)
+}
+
+test "a drawing becomes a link that a friend can play and win" {
+  tab = with_a_staircase()
+  expect standing_of(tab) == "Open at least 1 more door for 3 stencils."
+  expect tab.is_disabled("Cut into stencils")
+  tab.type("Title", "Up & down?")
+  cut_in_two(tab)
+  tab.click("Copy the link")
+  difficulty = tab.texts(css(".difficulty"))
+  tab.click("Play it")
+  link = tab.copied() else ""
+  expect link.starts_with("http") and link.ends_with(tab.address())
+
+  friend = open_tab(tab.address(), browser: "friend")
+  expect friend.texts(css("h1")) == ["Up & down?"] and dotted_lockers(friend) == staircase
+  expect friend.texts(css(".difficulty")) == difficulty
+  take_hints(friend, 2)
+  expect friend.is_visible("Solved!") and open_lockers(friend) == staircase
+}
+
+test "a cut outlasts a reload, but isn't offered for another picture or count" {
+  tab = with_a_staircase()
+  cut_in_two(tab)
+  tab.reload()
+  expect tab.is_visible("Play it")
+  tab.click("Clear")
+  expect not tab.is_visible("Play it") and open_lockers(tab) == []
+  tab.click("Undo")
+  expect tab.is_visible("Play it") and open_lockers(tab) == staircase
+  tab.type("Stencils", "3")
+  expect not tab.is_visible("Play it")
+}
+
+test "a quick stroke leaves no gaps, and one from an open door shuts doors" {
+  tab = open_tab("/make")
+  for (from, to) in [(550.0, 1300.0), (750.0, 250.0)] {
+    tab.point_at(surface, from, 150.0)
+    tab.pointer_down()
+    tab.point_at(surface, to, 150.0)
+    tab.pointer_up()
+  }
+
+  expect open_lockers(tab) == [19, 20]
+  tab.click("Undo")
+  expect open_lockers(tab) == [16, 17, 18, 19, 20]
+}
