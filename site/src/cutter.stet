@@ -95,5 +95,5 @@ fn Draft.awkwardness(self, index: Int) -> Int {
   }
 
   sprawl = max(0, patch.span() - @widest)
-  8 * patch.parts() + patch.corners() + 4 * sprawl + (size - @ideal_size).abs() + smothered
+  28 * patch.parts() + patch.corners() + 4 * sprawl + (size - @ideal_size).abs() + smothered
 }

@@ -31,7 +31,9 @@ pub view Easel(picture: Picture, on.draw: Picture, children: view()) {
   }
 
   fn extend(event: PointerEvent) {
-    if edit @stroke is some(stroke) and stroke.pointer == event.id { stroke.extend_to(point_of(event)) }
+    if edit @stroke is some(stroke) and stroke.pointer == event.id {
+      stroke.extend_to(point_of(event))
+    }
   }
 
   fn finish(event: PointerEvent) {
@@ -65,6 +67,12 @@ pub view Easel(picture: Picture, on.draw: Picture, children: view()) {
     on.keydown.space.prevent={flip_at_cursor()}
   >
     children()
-    <rect class="cursor" x={@cursor.column * unit} y={@cursor.row * unit} width={unit} height={unit}/>
+    <rect
+      class="cursor"
+      x={@cursor.column * unit}
+      y={@cursor.row * unit}
+      width={unit}
+      height={unit}
+    />
   </Lockers>
 }
