@@ -2,6 +2,7 @@
 import icons { Icon }
 import widgets/toasts
 import ./gallery { Gallery }
+import ./help { tip_for }
 import ./links
 import ./play { Play }
 import ./progress
@@ -68,7 +69,11 @@ view NotFound() at else in School {
 }
 
 view Numbered(number: Int) {
-  <Play puzzle={yearbook[number - 1]} caption="Puzzle {number} of {yearbook.size}">
+  <Play
+    puzzle={yearbook[number - 1]}
+    caption="Puzzle {number} of {yearbook.size}"
+    tip={tip_for(number)}
+  >
     if number < yearbook.size {
       <a class="button primary" href="/puzzles/{number + 1}">"Next puzzle"</a>
     } else {

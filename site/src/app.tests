@@ -61,3 +61,14 @@ test "a link holds a whole puzzle" {
   take_hints(tab, 2)
   expect tab.is_visible("Solved!")
 }
+
+test "the keys rest while the rules are open, and work again afterward" {
+  tab = open_tab("/")
+  tab.click("How to play")
+  expect tab.texts(css("figcaption")) == ["One opens", "Two shut", "Three open"]
+  tab.press("up")
+  tab.click("Got it")
+  expect open_lockers(tab) == []
+  tab.press("up")
+  expect open_lockers(tab).size == 44
+}

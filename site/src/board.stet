@@ -3,6 +3,8 @@ import ./cutouts { Cutout, LaidStencil }
 import ./grip { Grip }
 import ./lockers { Lockers, point_of }
 import ./paths { unit }
+import ./picture { Picture }
+import ./preferences
 import ./session { session }
 import ./students { student_at }
 
@@ -13,7 +15,7 @@ pub view Board(play: session) {
 
   <Lockers
     open={play.shown.wall()}
-    dotted={play.shown.wrong_doors()}
+    dotted={if preferences.shows_dots { play.shown.wrong_doors() } else { Picture.blank() }}
     class="board"
     class.holding={play.held is not none}
     on.pointerdown={if event.button == 0 { play.press_on_wall(event.id, point_of(event)) }}

@@ -5,13 +5,15 @@ import ./controls { Action, Toolbar, commands }
 import ./corridor { Corridor }
 import ./game { Game }
 import ./goal { Goal }
+import ./help { Help }
+import ./preferences
 import ./puzzles { Puzzle }
 import ./session { session }
 import ./tray { Tray }
 import ./victory { Victory }
 
 // The children say where to go after a win.
-pub view Play(puzzle: Puzzle, caption: Str, children: view()) {
+pub view Play(puzzle: Puzzle, caption: Str, tip: Str = "", children: view()) {
   live play = session(puzzle)
 
   if @play.is_won {
@@ -21,7 +23,10 @@ pub view Play(puzzle: Puzzle, caption: Str, children: view()) {
       children()
     </Victory>
   } else {
-    <Solving play={@play}><Goal puzzle={puzzle} caption={caption}/></Solving>
+    <Solving play={@play}>
+      <Goal puzzle={puzzle} caption={caption}/>
+      if not tip.is_empty() { <p class="tip">{tip}</p> }
+    </Solving>
   }
 }
 
@@ -46,7 +51,10 @@ view Solving(play: session, children: view()) {
   <Corridor on.keydown={if @listener.press(event, commands) is some(action) { run(action) }}>
     view poster() { children() }
     view wall() { <Board play={play}/> }
-    view panel() { <Tray play={play}/> }
+    view panel() {
+      <Tray play={play}/>
+      <Aids/>
+    }
     view floor() {
       <p id="standing" role="status">{standing(play.shown)}</p>
       <Toolbar play={play}/>
@@ -54,12 +62,30 @@ view Solving(play: session, children: view()) {
   </Corridor>
 }
 
+view Aids() {
+  var shows_help = false
+
+  <div class="aids">
+    <label>
+      <input
+        type="checkbox"
+        role="switch"
+        checked={preferences.shows_dots}
+        on.change={preferences.show_dots(checked)}
+      />
+      "Dot the wrong doors"
+    </label>
+    <button class="link" on.click={@shows_help = true}>"How to play"</button>
+  </div>
+  if @shows_help { <Help on.close={@shows_help = false}/> }
+}
+
 fn standing(game: Game) -> Text {
   waiting = game.pieces.count(piece => not piece.is_laid)
   wrong = game.wrong_doors().size()
   if game.is_won() { return "That's it. Let go!" }
   if wrong == 0 { return "That's the picture, but every stencil must be used." }
-  doors = "{wrong.with_noun("dotted door", "dotted doors")} to flip"
+  doors = "{wrong.with_noun("door", "doors")} to flip"
   if waiting == 0 { return "Every stencil is on · {doors}" }
   "{waiting.with_noun("stencil", "stencils")} to lay · {doors}"
 }

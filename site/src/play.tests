@@ -5,16 +5,16 @@ import ./stencil { Pose }
 
 test "a door opens, shuts and opens again as stencils pile up" with test_tabs {
   tab = open_tab("/")
-  expect standing_of(tab) == "3 stencils to lay · 36 dotted doors to flip"
+  expect standing_of(tab) == "3 stencils to lay · 36 doors to flip"
   press_keys(tab, "r up left left")
   expect open_lockers(tab).has(45)
   expect dotted_lockers(tab) == lockers(3, ["....##", "...#..#", "...#..#", "....##"])
   press_keys(tab, "n up right down")
   expect not open_lockers(tab).has(45)
-  expect standing_of(tab) == "1 stencil to lay · 4 dotted doors to flip"
+  expect standing_of(tab) == "1 stencil to lay · 4 doors to flip"
   press_keys(tab, "n up right right down")
   expect open_lockers(tab).has(45) and dotted_lockers(tab) == [35, 36, 55, 56]
-  expect standing_of(tab) == "Every stencil is on · 4 dotted doors to flip"
+  expect standing_of(tab) == "Every stencil is on · 4 doors to flip"
 }
 
 test "a stencil stops at the edge, and pushing at it isn't a move to undo" with test_tabs {
@@ -48,6 +48,15 @@ test "a hint leaves a stencil that's right, and moves one that's wrong" with tes
   tab.click("Hint")
   expect dotted_lockers(tab) == [45, 46, 55, 56]
   expect tab.texts(css(".holder[aria-current]")) == ["Ben"]
+}
+
+test "the dots can be turned off, and stay off" with test_tabs {
+  tab = open_tab("/")
+  tab.click("Dot the wrong doors")
+  tab.reload()
+  expect dotted_lockers(tab) == []
+  tab.click("Dot the wrong doors")
+  expect dotted_lockers(tab) == eye()
 }
 
 test "a finished picture with stencils left over says why it isn't a win" {

@@ -60,7 +60,7 @@ test "the game can be played when storage is unreadable and full" {
   tab.store(:local, "progress", "nonsense")
   tab.set_storage_full(true)
   tab.visit("/")
-  expect standing_of(tab) == "3 stencils to lay · 36 dotted doors to flip"
+  expect standing_of(tab) == "3 stencils to lay · 36 doors to flip"
   press_keys(tab, eye_keys)
   expect tab.is_visible("Solved!")
 }

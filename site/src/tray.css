@@ -18,7 +18,7 @@
 
 .holder[aria-current] { box-shadow: 0 0 0 3px var(--own), var(--lift); }
 .owner { justify-self: start; display: flex; align-items: center; gap: 0.3rem; font-weight: 600; }
-.shape { width: min(100%, var(--wall-size) / var(--rows) - 3.2rem); transition: opacity 0.2s; }
+.shape { width: min(100%, var(--wall-size) / var(--rows) - 3.9rem); transition: opacity 0.2s; }
 .away .shape { opacity: 0.25; }
 
 @media (max-width: 56rem) {
