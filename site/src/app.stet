@@ -5,6 +5,7 @@ import ./gallery { Gallery }
 import ./help { tip_for }
 import ./links
 import ./play { Play }
+import ./preferences
 import ./progress
 import ./puzzles { Puzzle, yearbook }
 import ./workshop { Workshop }
@@ -20,6 +21,15 @@ view School(children: view()) {
         <a href="/make" aria-label="Make one">
           <Icon name={icons.scissors}/><span>"Make one"</span>
         </a>
+        // A click here leaves the focus where it was, so that the game still hears its keys.
+        <button
+          aria-label="Sound"
+          aria-pressed={preferences.has_sound}
+          on.mousedown.prevent={}
+          on.click={preferences.toggle_sound()}
+        >
+          <Icon name={if preferences.has_sound { icons.volume_2 } else { icons.volume_x }}/>
+        </button>
       </nav>
     </header>
     children()

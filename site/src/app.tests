@@ -72,3 +72,12 @@ test "the keys rest while the rules are open, and work again afterward" {
   tab.press("up")
   expect open_lockers(tab).size == 44
 }
+
+test "the sound can be turned off without losing the keys, and stays off" {
+  tab = open_tab("/")
+  expect tab.attribute("Sound", "aria-pressed") == "true"
+  tab.click("Sound")
+  tab.press("up")
+  tab.reload()
+  expect tab.attribute("Sound", "aria-pressed") == "false" and open_lockers(tab).size == 44
+}

@@ -5,6 +5,7 @@ import ./grip { Grip, Point, stencil_under }
 import ./hints { next_hint }
 import ./progress
 import ./puzzles { Puzzle }
+import ./sounds
 import ./stencil { Pose }
 
 pub helper session(puzzle: Puzzle) {
@@ -40,6 +41,7 @@ pub helper session(puzzle: Puzzle) {
     @history.record(@game)
     @game = next
     save()
+    sounds.clack(@game.wall().size())
   }
 
   fn save() { progress.save(puzzle, @game, @took_hint) }

@@ -7,6 +7,7 @@ import ./lockers { Lockers, wall_width }
 import ./parade { Stage, columns_run, doors_at, stage_at }
 import ./paths { unit }
 import ./puzzles { Paint }
+import ./sounds
 import ./stencil { Stencil }
 import ./students { Figure, Portrait, Student, student_at }
 
@@ -28,6 +29,7 @@ pub view Victory(stencils: [Stencil], paints: [Paint?], goal: view(), children: 
   }
 
   live is_over = @stage is :over
+  live open = doors_at(@stage, @line.map(runner => runner.stencil))
 
   task keep_time {
     run while not @is_over
@@ -39,8 +41,14 @@ pub view Victory(stencils: [Stencil], paints: [Paint?], goal: view(), children: 
       // A hidden tab gets no frames, and shouldn't miss the run.
       elapsed += min(now - last_frame, 100.0)
       last_frame = now
-      @stage = stage_at(elapsed.to_int_clamped(0, 1_000_000), @line.size)
+      advance_to(stage_at(elapsed.to_int_clamped(0, 1_000_000), @line.size))
     }
+  }
+
+  fn advance_to(next: Stage) {
+    before = copy @open
+    @stage = next
+    if next is :over { sounds.chime() } else if @open != before { sounds.clack(@open.size()) }
   }
 
   fn run_again() {
@@ -51,10 +59,7 @@ pub view Victory(stencils: [Stencil], paints: [Paint?], goal: view(), children: 
   <Corridor>
     view poster() { goal() }
     view wall() {
-      <Lockers
-        open={doors_at(@stage, @line.map(runner => runner.stencil))}
-        paints={if @is_over { paints } else { [] }}
-      >
+      <Lockers open={@open} paints={if @is_over { paints } else { [] }}>
         if @stage is :running(place, ms) {
           <Passing key={place} runner={@line[place]} columns={columns_run(ms)}/>
         }
@@ -67,7 +72,7 @@ pub view Victory(stencils: [Stencil], paints: [Paint?], goal: view(), children: 
         <p id="commentary" role="status">{commentary(@stage, @line)}</p>
         <RunningOrder line={@line} stage={@stage}/>
         <div class="onward">
-          <button autofocus on.click={if @is_over { run_again() } else { @stage = :over }}>
+          <button autofocus on.click={if @is_over { run_again() } else { advance_to(:over) }}>
             if @is_over {
               <Icon name={icons.shuffle}/> "Run in a new order"
             } else {
