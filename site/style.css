@@ -1,6 +1,6 @@
 @import "stet/look";
 
-@palette { color: #1f6478; gray: warm }
+@palette { color: #1f6478; gray: cool }
 
 :root {
   --radius: 0.6rem;
@@ -17,7 +17,7 @@
   --lift: 0 1px 2px #0002, 0 6px 16px -6px #0004;
 
   /* The wall takes what height the header and the floor leave. */
-  --wall-size: clamp(20rem, min(100dvh - 13.5rem, 100vw - 36rem), 52rem);
+  --wall-size: clamp(18rem, min(100svh - 13.5rem, 100vw - 36rem), 52rem);
 }
 
 h1, h2 { margin: 0; font-family: var(--font-heading); }
@@ -32,8 +32,8 @@ body {
     var(--plaster);
 }
 
-@media (max-width: 56rem) {
-  :root { --wall-size: min(100vw - 1.5rem, max(100dvh - 25rem, 17rem)); }
+@media (max-width: 51rem) {
+  :root { --wall-size: min(100vw - 1.5rem, 35rem, max(100svh - 25.5rem, 16rem)); }
 }
 
 @media (prefers-reduced-motion: reduce) {

@@ -81,3 +81,19 @@ test "the sound can be turned off without losing the keys, and stays off" {
   tab.reload()
   expect tab.attribute("Sound", "aria-pressed") == "false" and open_lockers(tab).size == 44
 }
+
+test "the wall and all eight stencils fit on the screen together" {
+  (width, height) = each((390, 670), (768, 1024), (1280, 650))
+  tab = open_tab("/puzzles/24")
+  tab.resize(width, height)
+  expect tab.bounding_boxes(css("#wall, .holder, .tools"))
+    .all(box => box.y + box.height <= F64(height))
+}
+
+test "no screen is too wide for a phone, whichever way it's held" {
+  tab = open_tab(each("/", "/puzzles", "/make"))
+  for (width, height) in [(320, 640), (844, 390)] {
+    tab.resize(width, height)
+    expect not tab.overflows_horizontally(css("html, main"))
+  }
+}

@@ -34,14 +34,21 @@ pub view Board(play: session) {
         />
       }
     }
-    if play.held is some(held) and held.is_drag { <Carried held={held}/> }
+    if play.held is some(held) and held.is_drag {
+      <Carried held={held} has_landed={play.shown.pieces[held.index].is_laid}/>
+    }
   </Lockers>
 }
 
-view Carried(held: Grip) {
+// Over the wall this fades, so that the doors and the snapped outline are what stand out.
+view Carried(held: Grip, has_landed: Bool) {
   live middle = held.middle()
 
-  <g class="carried" transform="translate({@middle.x * F64(unit)} {@middle.y * F64(unit)})">
+  <g
+    class="carried"
+    class.landed={has_landed}
+    transform="translate({@middle.x * F64(unit)} {@middle.y * F64(unit)})"
+  >
     <Cutout stencil={held.stencil} student={student_at(held.index)}/>
   </g>
 }

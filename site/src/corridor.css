@@ -7,7 +7,7 @@
     / 1fr minmax(14rem, 18rem) auto minmax(14rem, 18rem) 1fr;
   column-gap: clamp(1rem, 2.2vw, 2.5rem);
   padding-top: 1.25rem;
-  overflow-x: clip;
+  overflow: clip;
 }
 
 .poster {
@@ -46,7 +46,7 @@
   background: repeating-conic-gradient(var(--floor) 0 25%, var(--floor-tile) 0 50%) 50% 0 / 9rem 4rem;
 }
 
-@media (max-width: 56rem) {
+@media (max-width: 51rem) {
   .corridor {
     grid-template: "poster" "wall" "floor" "panel" 1fr / minmax(0, 1fr);
     padding-top: 0;

@@ -10,7 +10,7 @@ import ./students { student_at }
 import ./wall { open_doors }
 
 pub table tip_for(puzzle_number: Int) -> Str {
-  1    => "Drag all three stencils onto the lockers. Each one flips every door that it covers. Tap a stencil to turn it."
+  1    => "Drag all three stencils onto the lockers. Each one flips every door that it covers. Tap the chosen one to turn it."
   2    => "A dot marks a door that's still wrong. Lay one stencil well, and the dots show what's left for the others."
   3    => "Two stencils over a door cancel. A third opens it again."
   4    => "Where two outlines run together they vanish, so a stencil's shape can hide."

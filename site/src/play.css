@@ -3,6 +3,6 @@
 .aids { display: flex; flex-wrap: wrap; align-items: center; justify-content: space-between; margin-top: 0.7rem; }
 .aids label { margin: 0; }
 
-@media (max-width: 56rem) {
+@media (max-width: 51rem) {
   .tip { margin-top: 0.4rem; padding-top: 0.3rem; font-size: 0.8rem; line-height: 1.3; }
 }

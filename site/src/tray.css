@@ -21,8 +21,9 @@
 .shape { width: min(100%, var(--wall-size) / var(--rows) - 3.9rem); transition: opacity 0.2s; }
 .away .shape { opacity: 0.25; }
 
-@media (max-width: 56rem) {
+@media (max-width: 51rem) {
   .tray { display: flex; flex-wrap: wrap; justify-content: center; gap: 0.5rem; }
-  .holder { width: calc(25% - 0.4rem); padding: 0.1rem 0.3rem 0.3rem; font-size: 0.75rem; }
-  .shape { width: min(100%, 3.6rem); }
+  .holder { width: min(25% - 0.4rem, 6rem); padding: 0.25rem; }
+  .owner { display: none; }
+  .shape { width: min(100%, 3.4rem); }
 }

@@ -32,7 +32,7 @@ h2 { font-size: 1.7rem; }
 .beam { stroke-width: 22; stroke-linecap: round; opacity: 0.6; }
 .beside .beam { opacity: 0; }
 
-@media (max-width: 56rem) {
+@media (max-width: 51rem) {
   .verdict { gap: 0.3rem; padding: 0.75rem; }
   h2 { font-size: 1.3rem; }
   .order { order: 1; }

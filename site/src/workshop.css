@@ -15,7 +15,7 @@ ol { margin: 0; padding-left: 1.2rem; }
 
 .swatches { display: grid; grid-template-columns: repeat(auto-fill, minmax(4rem, 1fr)); gap: 0.7rem; }
 
-@media (max-width: 56rem) {
+@media (max-width: 51rem) {
   form { grid-template-columns: 1fr 1fr; gap: 0.4rem 0.8rem; }
   form :is(h1, button) { grid-column: span 2; }
   h1, h2 { font-size: 1.1rem; }
