@@ -97,3 +97,15 @@ test "no screen is too wide for a phone, whichever way it's held" {
     expect not tab.overflows_horizontally(css("html, main"))
   }
 }
+
+test "the keys work after coming home by the header" {
+  tab = open_tab("/puzzles")
+  tab.click("Open, Shut, Open")
+  tab.press("up")
+  expect open_lockers(tab).size == 44
+}
+
+test "random use never breaks the page" {
+  set_time_limit(120s)
+  open_tab(each("/puzzles/4", "/make")).run_random_steps(40)
+}

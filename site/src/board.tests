@@ -1,4 +1,4 @@
-import test_tabs { BrowserTab, css, open_tab }
+import test_tabs { BrowserTab, css, open_blank_tab, open_tab }
 import ./player { dotted_lockers, lockers, open_lockers, press_keys }
 
 with test_tabs
@@ -116,5 +116,26 @@ test "a second finger is ignored, and an interrupted touch changes nothing" {
   tab.finger_up(finger: 2)
   expect open_lockers(tab) == [89, 90, 99, 100]
   tab.cancel_touch()
+  expect open_lockers(tab) == at_first
+}
+
+test "a turned stencil is drawn over the doors that it flips" {
+  tab = open_blank_tab()
+  tab.set_reduced_motion(true)
+  tab.visit("/puzzles/2")
+  press_keys(tab, "n up")
+  expect open_lockers(tab) == lockers(2, ["....#", "....#", "..###", "....#", "..###"])
+  expect (tab.attribute(css(".laid .cutout"), "style") else "").contains("rotate: 90deg")
+
+  (whole, film) = (tab.bounding_box(wall), tab.bounding_box(css(".laid .film")))
+  pixels = [film.x - whole.x, film.y - whole.y, film.width, film.height]
+  expect pixels.map(length => (length * 10.0 / whole.width).round()) == [2.0, 2.0, 3.0, 5.0]
+}
+
+test "the keys still work after a button has disabled itself" {
+  tab = with_cleo_laid()
+  tab.point_at(wall, 0.5, 0.5)  // This moves the test to Chromium, where the focus is real.
+  tab.click("Take off")
+  tab.press("up")
   expect open_lockers(tab) == at_first
 }

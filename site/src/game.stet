@@ -1,5 +1,5 @@
 // One puzzle as it's being played.
-import ./picture { Picture, door_count }
+import ./picture { Door, Picture, door_count }
 import ./stencil { Pose, Stencil, fits }
 import ./wall { layers_over, open_doors }
 
@@ -29,7 +29,15 @@ pub fn Game.laid(self) -> List<Stencil> {
   @pieces.filter(piece => piece.is_laid).map(piece => piece.stencil)
 }
 
-pub fn Game.wall(self) -> Picture { open_doors(@laid()) }
+pub fn Game.wall(self) -> Picture {
+  claim every door in 0..door_count { result.has(door) == (laid_over(@pieces, door) % 2 == 1) }
+
+  open_doors(@laid())
+}
+
+spec fn laid_over(pieces: [Piece], door: Door) -> Int {
+  pieces.count(piece => piece.is_laid and piece.stencil.covers(door))
+}
 
 pub fn Game.wrong_doors(self) -> Picture { @wall().flipped_by(@target()) }
 
@@ -37,7 +45,7 @@ pub fn Game.wrong_doors(self) -> Picture { @wall().flipped_by(@target()) }
 pub fn Game.is_won(self) -> Bool {
   spec uses_every_stencil = every piece in @pieces { piece.is_laid }
   spec shows_the_picture = every door in 0..door_count {
-    (layers_over(@laid(), door) % 2 == 1) == @target().has(door)
+    laid_over(@pieces, door) % 2 == layers_over(@solution, door) % 2
   }
 
   claim result == (uses_every_stencil and shows_the_picture)

@@ -89,10 +89,15 @@ fn Stencil.landing(self, square: Square) -> Square {
   Square { column: @pose.column + across, row: @pose.row + down }
 }
 
-// No two squares of a stencil ever land on the same door.
-pub proof fn squares_stay_apart(stencil: Stencil, a: Square, b: Square) {
+// A stencil is rigid: any two of its squares land as far apart as they were cut.
+pub proof fn keeps_its_shape(stencil: Stencil, a: Square, b: Square) {
   require stencil.shape.squares.has(a) and stencil.shape.squares.has(b)
   claim (stencil.landing(a) == stencil.landing(b)) == (a == b)
+  claim steps_between(stencil.landing(a), stencil.landing(b)) == steps_between(a, b)
+}
+
+spec fn steps_between(a: Square, b: Square) -> Int {
+  (a.column - b.column).abs() + (a.row - b.row).abs()
 }
 
 pub fn Stencil.squares(self) -> List<Square> {
