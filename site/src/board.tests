@@ -130,6 +130,9 @@ test "a turned stencil is drawn over the doors that it flips" {
   (whole, film) = (tab.bounding_box(wall), tab.bounding_box(css(".laid .film")))
   pixels = [film.x - whole.x, film.y - whole.y, film.width, film.height]
   expect pixels.map(length => (length * 10.0 / whole.width).round()) == [2.0, 2.0, 3.0, 5.0]
+
+  press_keys(tab, "r r r")
+  expect (tab.attribute(css(".laid .cutout"), "style") else "").contains("rotate: 360deg")
 }
 
 test "the keys still work after a button has disabled itself" {

@@ -6,6 +6,7 @@ with test_tabs
 test "a half-finished wall is still there after a reload" {
   tab = open_tab("/")
   press_keys(tab, "r n n up right")
+  press_keys(tab, each("", "down ctrl+z", "ctrl+z ctrl+shift+z"))
   tab.reload()
   expect open_lockers(tab) == [24, 25, 34, 35]
   expect tab.attribute("Ada's stencil", "aria-description") == "10 wide and 6 high, off the wall"

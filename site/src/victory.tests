@@ -60,3 +60,13 @@ test "someone who asks for less motion only sees the run if they choose to" {
   press_keys(tab, eye_keys)
   expect tab.is_visible("Run in a new order")
 }
+
+test "the run shows the player's own arrangement" {
+  // Ada's bar was cut over lockers 1 to 3 and Ben's over 2 to 4, and the player swaps them.
+  rest = "0".repeat(24)
+  tab = open_tab("/shared/2-7{rest}-e{rest}")
+  tab.set_frame_rate(10)
+  press_keys(tab, "r up up up up n r up up up up left")
+  wait_for(tab, "Ben runs past.")
+  expect open_lockers(tab) == [2, 3, 4]
+}
