@@ -10,9 +10,9 @@ test "where two stencils cross, a press takes the chosen one" {
 }
 
 test "a held stencil turns about the square that's under the pointer" {
-  var game = Game([stencil_of(["###"])]).solved()
-  var held = Grip.on_wall(game, 0, Point { x: 0.5, y: 0.5 })
+  var game = Game([stencil_of(["", "", "###"])]).solved()
+  var held = Grip.on_wall(game, 0, Point { x: 0.5, y: 2.5 })
   held.turn()
   held.drop_in(edit game)
-  expect game.wall() == Picture.drawn(["#", "#", "#"])
+  expect game.wall() == Picture.drawn(["", "", "#", "#", "#"])
 }
