@@ -1,5 +1,5 @@
 import test_tabs { BrowserTab, css, open_blank_tab, open_tab }
-import ./player { dotted_lockers, lockers, open_lockers, press_keys }
+import ./player { dotted_lockers, eye, lockers, open_lockers, press_keys, standing_of }
 
 with test_tabs
 
@@ -105,6 +105,22 @@ test "Escape cancels a drag, and Undo ends one" {
   tab.point_at(wall, 700.0, 700.0)
   tab.pointer_up()
   expect open_lockers(tab) == if key == "escape" { at_first } else { [] }
+}
+
+test "a drag over the winning place only wins if it's let go there" {
+  (tab, marks) = (open_tab("/"), open_tab("/puzzles"))
+  press_keys(tab, "r up left left n up right down")
+  carry_from_tray(tab, "Cleo", 500.0, 500.0)
+  expect open_lockers(tab) == eye() and standing_of(tab) == "That's it. Let go!"
+  expect not tab.is_visible("Solved!")
+  expect marks.texts(css(".tally")) == ["0 of 24 solved, 0 without a hint"]
+
+  stays = each(true, false)
+  if not stays { tab.point_at(wall, 100.0, 100.0) }
+  tab.pointer_up()
+  expect tab.is_visible("Solved!") == stays
+  tab.click("Puzzles")
+  expect tab.count(css(".photo.unaided")) == Int(stays)
 }
 
 test "a second finger is ignored, and an interrupted touch changes nothing" {

@@ -43,6 +43,41 @@ test "a hint still counts after Clear and a reload, but not in a new game" {
   expect marks.texts(css(".tally")) == ["1 of 24 solved, 1 without a hint"]
 }
 
+test "a hint still counts after it's undone" {
+  tab = open_tab("/")
+  take_hints(tab, 1)
+  press_keys(tab, each("ctrl+z", "ctrl+z ctrl+shift+z ctrl+z"))
+  if each(false, true) { tab.reload() }
+  press_keys(tab, eye_keys)
+  tab.click("Puzzles")
+  expect tab.texts(css(".tally")) == ["1 of 24 solved, 0 without a hint"]
+}
+
+// Both of these have two stencils, so one's saved wall would fit the other.
+fn bars_link() -> Text { "/shared/2-7{"0".repeat(24)}-e{"0".repeat(24)}" }
+fn dots_link() -> Text { "/shared/2-1{"0".repeat(24)}-8{"0".repeat(24)}" }
+
+test "two links with the same title each have their own wall" {
+  title = each("", "?title=Hall%20Monitor")
+  tab = open_tab(bars_link() + title)
+  tab.press("up")
+  for other in [dots_link() + title, "/puzzles/1"] {
+    tab.visit(other)
+    expect open_lockers(tab) == []
+    tab.press("up")
+  }
+
+  tab.visit(bars_link() + "?title=Renamed")
+  expect open_lockers(tab) == [23, 33, 43]
+}
+
+test "a link can't earn a mark for the yearbook's puzzle of the same title" {
+  tab = open_tab(bars_link() + "?title=Hall%20Monitor")
+  take_hints(tab, 2)
+  tab.click("More puzzles")
+  expect tab.texts(css(".tally")) == ["0 of 24 solved, 0 without a hint"]
+}
+
 test "a saved stencil that's off the wall is pushed back onto it" {
   waiting = `{"pose":{},"is_laid":false}`
   astray = `{"pose":{"column":99,"row":-5},"is_laid":true}`
