@@ -39,7 +39,13 @@ spec fn laid_over(pieces: [Piece], door: Door) -> Int {
   pieces.count(piece => piece.is_laid and piece.stencil.covers(door))
 }
 
-pub fn Game.wrong_doors(self) -> Picture { @wall().flipped_by(@target()) }
+pub fn Game.wrong_doors(self) -> Picture {
+  claim every door in 0..door_count {
+    result.has(door) == (laid_over(@pieces, door) % 2 != layers_over(@solution, door) % 2)
+  }
+
+  @wall().flipped_by(@target())
+}
 
 // Any arrangement that makes the picture wins, whether or not it's the known one.
 pub fn Game.is_won(self) -> Bool {
@@ -57,6 +63,7 @@ pub fn Game.is_won(self) -> Bool {
 pub fn Game.lay(edit self, index: Size, pose: Pose) {
   require index < @pieces.size
   claim @pieces[index].is_laid and changes_only(index, old self, self)
+  claim @pieces[index].stencil == (old @pieces[index].stencil).posed(pose)
   claim if fits(@solution[index].shape, pose) { @pieces[index].stencil.pose == pose }
 
   @pieces[index] = Piece { stencil: @pieces[index].stencil.posed(pose), is_laid: true }
@@ -65,12 +72,15 @@ pub fn Game.lay(edit self, index: Size, pose: Pose) {
 pub fn Game.take_back(edit self, index: Size) {
   require index < @pieces.size
   claim not @pieces[index].is_laid and changes_only(index, old self, self)
+  claim @pieces[index].stencil == old @pieces[index].stencil
 
   @pieces[index].is_laid = false
 }
 
 pub fn Game.turn(edit self, index: Size) {
   require index < @pieces.size
+  claim @pieces[index].stencil == (old @pieces[index].stencil).turned()
+  claim @pieces[index].is_laid == old @pieces[index].is_laid
   claim changes_only(index, old self, self)
 
   @pieces[index].stencil = @pieces[index].stencil.turned()

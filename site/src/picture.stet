@@ -57,6 +57,7 @@ pub fn Picture.is_blank(self) -> Bool {
 
 pub fn Picture.squares(self) -> List<Square> {
   claim every square in result { square.is_on_wall() }
+  claim every door in 0..door_count { result.has(square_of(door)) == @has(door) }
 
   var squares = List<Square>()
   for door in 0..door_count {

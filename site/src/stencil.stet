@@ -37,6 +37,14 @@ pub type Stencil { pub readonly shape: Shape, pub readonly pose: Pose }
 
 // The stencil that covers just these doors, or none if there aren't any.
 pub fn Stencil.covering(doors: Picture) -> Stencil? {
+  claim (result is none) == doors.is_blank()
+  claim if result is some(stencil) {
+    every door in 0..door_count { stencil.covers(door) == doors.has(door) }
+  }
+
+  // Its box has no empty margin, which would keep it from reaching an edge of the wall.
+  claim if result is some(stencil) { stencil.pose.turns == 0 and fills_its_box(stencil.shape) }
+
   squares = doors.squares()
   columns = squares.map(square => square.column)
   rows = squares.map(square => square.row)
@@ -51,6 +59,13 @@ pub fn Stencil.covering(doors: Picture) -> Stencil? {
   Stencil { shape, pose: Pose { column: left, row: top } }
 }
 
+spec fn fills_its_box(shape: Shape) -> Bool {
+  shape.squares.any(square => square.column == 0)
+    and shape.squares.any(square => square.column == shape.width - 1)
+    and shape.squares.any(square => square.row == 0)
+    and shape.squares.any(square => square.row == shape.height - 1)
+}
+
 pub fn Stencil.width(self) -> Span { @shape.width_after(@pose.turns) }
 pub fn Stencil.height(self) -> Span { @shape.height_after(@pose.turns) }
 
@@ -58,6 +73,14 @@ pub fn Stencil.height(self) -> Span { @shape.height_after(@pose.turns) }
 pub fn Stencil.posed(self, pose: Pose) -> Stencil {
   claim result.shape == @shape and result.pose.turns == pose.turns
   claim if fits(@shape, pose) { result.pose == pose }
+
+  // It's pushed no further than it has to be.
+  claim every other: Pose {
+    if other.turns == pose.turns and fits(@shape, other) {
+      (result.pose.column - pose.column).abs() <= (other.column - pose.column).abs()
+        and (result.pose.row - pose.row).abs() <= (other.row - pose.row).abs()
+    }
+  }
 
   column = pose.column.clamp(0, side - @shape.width_after(pose.turns))
   row = pose.row.clamp(0, side - @shape.height_after(pose.turns))
@@ -94,6 +117,17 @@ pub proof fn keeps_its_shape(stencil: Stencil, a: Square, b: Square) {
   require stencil.shape.squares.has(a) and stencil.shape.squares.has(b)
   claim (stencil.landing(a) == stencil.landing(b)) == (a == b)
   claim steps_between(stencil.landing(a), stencil.landing(b)) == steps_between(a, b)
+}
+
+// A turn is a quarter clockwise, and never a mirror image: what was to the right of a square is
+// then below it, and what was below it is then to its left.
+pub proof fn turns_clockwise(stencil: Stencil, a: Size, b: Size) {
+  require a < stencil.shape.squares.size and b < stencil.shape.squares.size
+
+  spec before = stencil.squares()
+  spec after = stencil.turned().squares()
+  claim after[b].row - after[a].row == before[b].column - before[a].column
+  claim after[a].column - after[b].column == before[b].row - before[a].row
 }
 
 spec fn steps_between(a: Square, b: Square) -> Int {
