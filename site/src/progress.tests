@@ -91,6 +91,14 @@ test "a saved stencil that's off the wall is pushed back onto it" {
   expect open_lockers(tab) == [9, 10, 19, 20]
 }
 
+test "a saved wall with the wrong number of stencils is ignored" {
+  layout = List.filled(each(2, 4), `{"pose":{},"is_laid":true}`).join(",")
+  tab = open_blank_tab()
+  tab.store(:local, "progress", `{"records":{"Hall Monitor":{"layout":[` + layout + `]}}}`)
+  tab.visit("/")
+  expect standing_of(tab) == "3 stencils to lay · 36 doors to flip"
+}
+
 test "the game can be played when storage is unreadable and full" {
   tab = open_blank_tab()
   tab.store(:local, "progress", "nonsense")

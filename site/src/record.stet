@@ -30,6 +30,16 @@ pub fn Record.after(self, game: Game, took_hint: Bool) -> Record {
 
 // The layout is replayed as moves, so even one that was edited by hand can't break a rule.
 pub fn Record.resume(self, take game: Game) -> Game {
+  claim result.solution == old game.solution
+  claim if @layout.size != old game.pieces.size {
+    result == old game
+  } else {
+    every index, placing in @layout {
+      result.pieces[index].is_laid == placing.is_laid
+        and result.pieces[index].stencil == result.solution[index].posed(placing.pose)
+    }
+  }
+
   if @layout.size != game.pieces.size { return game }
   for index, placing in @layout {
     game.lay(index, placing.pose)
@@ -37,4 +47,10 @@ pub fn Record.resume(self, take game: Game) -> Game {
   }
 
   game
+}
+
+// An unfinished game comes back just as it was left, and a finished one starts afresh.
+pub proof fn resumes_as_left(record: Record, game: Game, took_hint: Bool) {
+  spec fresh = Game(game.solution)
+  claim record.after(game, took_hint).resume(fresh) == if game.is_won() { fresh } else { game }
 }
