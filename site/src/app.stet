@@ -3,12 +3,16 @@ import icons { Icon }
 import widgets/toasts
 import ./gallery { Gallery }
 import ./help { tip_for }
+import ./hints
 import ./links
 import ./play { Play }
 import ./preferences
 import ./progress
 import ./puzzles { Puzzle, yearbook }
 import ./workshop { Workshop }
+
+// No handler on any screen works out a hint until it has put that hint on record.
+claim before hints.next_hint(_) { progress.save_hint called }
 
 view School(children: view()) {
   <div class="school">

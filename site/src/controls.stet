@@ -5,18 +5,20 @@ import ./session { session }
 
 pub type Action = next | left | right | up | down | turn | take_back | cancel | undo | redo
 
-pub const commands: List<Command<Action>> = [
-  Command { id: :next, label: "Choose the next stencil", keys: "n" },
-  Command { id: :left, label: "Move it left", keys: "left" },
-  Command { id: :right, label: "Move it right", keys: "right" },
-  Command { id: :up, label: "Move it up", keys: "up" },
-  Command { id: :down, label: "Move it down", keys: "down" },
-  Command { id: :turn, label: "Turn it", keys: "r" },
-  Command { id: :take_back, label: "Take it off the wall", keys: "backspace" },
-  Command { id: :cancel, label: "Cancel a drag", keys: "escape" },
-  Command { id: :undo, label: "Undo", keys: "mod+z" },
-  Command { id: :redo, label: "Redo", keys: "mod+shift+z" },
-]
+pub fn commands() -> List<Command<Action>> {
+  [
+    Command { id: :next, label: "Choose the next stencil", keys: "n" },
+    Command { id: :left, label: "Move it left", keys: "left" },
+    Command { id: :right, label: "Move it right", keys: "right" },
+    Command { id: :up, label: "Move it up", keys: "up" },
+    Command { id: :down, label: "Move it down", keys: "down" },
+    Command { id: :turn, label: "Turn it", keys: "r" },
+    Command { id: :take_back, label: "Take it off the wall", keys: "backspace" },
+    Command { id: :cancel, label: "Cancel a drag", keys: "escape" },
+    Command { id: :undo, label: "Undo", keys: "mod+z" },
+    Command { id: :redo, label: "Redo", keys: "mod+shift+z" },
+  ]
+}
 
 pub view Toolbar(play: session) {
   live is_laid = play.game.pieces[play.chosen].is_laid

@@ -42,7 +42,7 @@ pub view Help(on.close) {
         "Drag a stencil on or off the wall. Tap one to choose it, and tap the chosen one to turn it. A dot marks each door that's still wrong."
       </p>
       <p>"A hint puts one stencil in its place. Solve a puzzle without any for a gold star."</p>
-      <details><summary>"Keys"</summary><shortcuts.Sheet commands={commands}/></details>
+      <details><summary>"Keys"</summary><shortcuts.Sheet commands={commands()}/></details>
       <button class="primary" on.click={on.close()}>"Got it"</button>
     </div>
   </dialog.Dialog>

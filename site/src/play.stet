@@ -48,7 +48,7 @@ view Solving(play: session, children: view()) {
     }
   }
 
-  <Corridor on.keydown={if @listener.press(event, commands) is some(action) { run(action) }}>
+  <Corridor on.keydown={if @listener.press(event, commands()) is some(action) { run(action) }}>
     view poster() { children() }
     view wall() { <Board play={play}/> }
     view panel() {

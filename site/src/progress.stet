@@ -10,13 +10,14 @@ Progress is Json
 
 live saved = storage.slot("progress", Progress {})
 
-pub fn record_of(puzzle: Puzzle) -> Record { @saved.value.records.get(puzzle.id) else Record {} }
+pub fn record_of(puzzle: Puzzle) -> Record { @saved.value.records.get(puzzle.id) else Record() }
 
-pub fn save(puzzle: Puzzle, game: Game, took_hint: Bool) {
-  @saved.change(it => {
-    edit kept = it.records.get_or_insert(puzzle.id, Record {})
-    kept = kept.after(game, took_hint)
-  })
+pub fn save_move(puzzle: Puzzle, game: Game) {
+  @saved.change(it => it.records.get_or_insert(puzzle.id, Record()).add_move(game))
+}
+
+pub fn save_hint(puzzle: Puzzle) {
+  @saved.change(it => it.records.get_or_insert(puzzle.id, Record()).add_hint())
 }
 
 // The number of the first puzzle that's still to be solved, or of the last if they all are.

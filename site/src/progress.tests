@@ -53,6 +53,18 @@ test "a hint still counts after it's undone" {
   expect tab.texts(css(".tally")) == ["1 of 24 solved, 0 without a hint"]
 }
 
+test "a hint still counts if it was taken while storage was full" {
+  tab = open_tab("/")
+  tab.set_storage_full(true)
+  take_hints(tab, 1)
+  tab.click("Undo")
+  tab.set_storage_full(false)
+  press_keys(tab, eye_keys)
+  tab.reload()
+  tab.click("Puzzles")
+  expect tab.texts(css(".tally")) == ["1 of 24 solved, 0 without a hint"]
+}
+
 // Both of these have two stencils, so one's saved wall would fit the other.
 fn bars_link() -> Text { "/shared/2-7{"0".repeat(24)}-e{"0".repeat(24)}" }
 fn dots_link() -> Text { "/shared/2-1{"0".repeat(24)}-8{"0".repeat(24)}" }

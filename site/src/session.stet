@@ -10,7 +10,6 @@ import ./stencil { Pose }
 
 pub helper session(puzzle: Puzzle) {
   pub var game = progress.record_of(puzzle).resume(Game(puzzle.solution))
-  var took_hint = progress.record_of(puzzle).took_hint
 
   // The stencil that the keys and the buttons act on.
   pub var chosen: Size = 0
@@ -44,7 +43,7 @@ pub helper session(puzzle: Puzzle) {
     sounds.clack(@game.wall().size())
   }
 
-  fn save() { progress.save(puzzle, @game, @took_hint) }
+  fn save() { progress.save_move(puzzle, @game) }
 
   pub fn choose(index: Size) {
     if @held is none { @chosen = index }
@@ -77,8 +76,8 @@ pub helper session(puzzle: Puzzle) {
   }
 
   pub fn take_hint() {
+    progress.save_hint(puzzle)
     hint = next_hint(@game) else return
-    @took_hint = true
     @chosen = hint.index
     play(it => it.lay(hint.index, hint.pose))
   }
@@ -90,7 +89,6 @@ pub helper session(puzzle: Puzzle) {
 
   // This is a new attempt, so it can't be undone into the one that was won.
   pub fn play_again() {
-    @took_hint = false
     start_over()
     @history.clear()
   }
