@@ -27,6 +27,11 @@ It's written in Stet, whose pages are experimental. It has only been tried in Ch
 4. Difficulty is the share of the stencils' outlines that cancels in the known solution: their
    total length, less the picture's outline, over that total. Sophomore starts at 30%, Junior at
    45% and Senior at 60%. The brief gives no measure, so this one is a choice.
+5. An attempt lasts until it's won, and a hint costs its star, even after Undo, Clear or a reload.
+   A mark never falls. A shared puzzle's wall and mark go by the stencils in its link, not its title.
+6. Tabs that have the same puzzle open share one attempt, which the brief leaves open. A move in one
+   shows in the others, where it ends any drag and empties Undo, and a hint in any of them counts. A
+   win gives the others a fresh wall. If a tab has missed a move, its next press only catches it up.
 
 ## What's proved
 

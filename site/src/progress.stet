@@ -12,6 +12,9 @@ live saved = storage.slot("progress", Progress {})
 
 pub fn record_of(puzzle: Puzzle) -> Record { @saved.value.records.get(puzzle.id) else Record() }
 
+// A tab that was asleep, or is quick, may not have heard of another's save yet.
+pub fn read_again() { @saved.read_again() }
+
 pub fn save_move(puzzle: Puzzle, game: Game) {
   @saved.change(it => it.records.get_or_insert(puzzle.id, Record()).add_move(game))
 }

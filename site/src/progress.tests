@@ -111,6 +111,21 @@ test "a saved wall with the wrong number of stencils is ignored" {
   expect standing_of(tab) == "3 stencils to lay · 36 doors to flip"
 }
 
+test "a saved wall that's already won can be played again" {
+  tab = open_blank_tab()
+  layout = [(0, 2), (3, 3), (4, 4)].map(
+    ((column, row)) => `{"pose":{"column":` + "{column}" + `,"row":` + "{row}" + `},"is_laid":true}`
+  )
+  tab.store(
+    :local,
+    "progress",
+    `{"records":{"Hall Monitor":{"layout":[` + layout.join(",") + `]}}}`,
+  )
+  tab.visit("/")
+  tab.click("Play again")
+  expect standing_of(tab) == "3 stencils to lay · 36 doors to flip"
+}
+
 test "the game can be played when storage is unreadable and full" {
   tab = open_blank_tab()
   tab.store(:local, "progress", "nonsense")
@@ -119,4 +134,6 @@ test "the game can be played when storage is unreadable and full" {
   expect standing_of(tab) == "3 stencils to lay · 36 doors to flip"
   press_keys(tab, eye_keys)
   expect tab.is_visible("Solved!")
+  tab.click("Play again")
+  expect standing_of(tab) == "3 stencils to lay · 36 doors to flip"
 }

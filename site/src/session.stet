@@ -9,7 +9,10 @@ import ./sounds
 import ./stencil { Pose }
 
 pub helper session(puzzle: Puzzle) {
-  pub var game = progress.record_of(puzzle).resume(Game(puzzle.solution))
+  // Every tab plays the same attempt. This is its record as this tab last saved it or took it in.
+  var known = progress.record_of(puzzle)
+
+  pub var game = @known.resume(Game(puzzle.solution))
 
   // The stencil that the keys and the buttons act on.
   pub var chosen: Size = 0
@@ -31,9 +34,35 @@ pub helper session(puzzle: Puzzle) {
   pub live can_undo = @history.can_undo()
   pub live can_redo = @history.can_redo()
 
+  task follow_other_tabs {
+    restart on progress.record_of(puzzle)
+
+    // A win stays on show until Play again.
+    if not @is_won { _ = catch_up() }
+  }
+
+  // Takes in what another tab has done, and returns whether there was anything. A move that finds
+  // something is dropped, since it was meant for a wall that has gone.
+  fn catch_up() -> Bool {
+    progress.read_again()
+    if progress.record_of(puzzle) == @known { return false }
+    resume()
+    true
+  }
+
+  // The steps to undo go too. They could erase another tab's work, or bring back a hinted wall from
+  // an attempt that has ended.
+  fn resume() {
+    @known = progress.record_of(puzzle)
+    @game = @known.resume(Game(puzzle.solution))
+    @held = none
+    @history.clear()
+  }
+
   // Every move goes through here. It ends any drag, and isn't a step to undo if it changes nothing.
   fn play(move: pure fn(edit Game)) {
     @held = none
+    if catch_up() { return }
     var next = copy @game
     move(edit next)
     if next == @game { return }
@@ -43,7 +72,10 @@ pub helper session(puzzle: Puzzle) {
     sounds.clack(@game.wall().size())
   }
 
-  fn save() { progress.save_move(puzzle, @game) }
+  fn save() {
+    progress.save_move(puzzle, @game)
+    @known = progress.record_of(puzzle)
+  }
 
   pub fn choose(index: Size) {
     if @held is none { @chosen = index }
@@ -76,7 +108,9 @@ pub helper session(puzzle: Puzzle) {
   }
 
   pub fn take_hint() {
+    if catch_up() { return }
     progress.save_hint(puzzle)
+    @known = progress.record_of(puzzle)
     hint = next_hint(@game) else return
     @chosen = hint.index
     play(it => it.lay(hint.index, hint.pose))
@@ -87,20 +121,29 @@ pub helper session(puzzle: Puzzle) {
     @chosen = 0
   }
 
-  // This is a new attempt, so it can't be undone into the one that was won.
+  // The win ended its attempt, so this starts afresh, unless another tab has begun the next one.
   pub fn play_again() {
-    start_over()
-    @history.clear()
+    progress.read_again()
+    resume()
+
+    // Only a wall that was saved by hand, or for an older puzzle, can come back won.
+    if @game.is_won() {
+      @game = Game(puzzle.solution)
+      save()
+    }
+
+    @chosen = 0
+    sounds.clack(@game.wall().size())
   }
 
   pub fn undo_move() {
     @held = none
-    if @history.undo(edit @game) { save() }
+    if not catch_up() and @history.undo(edit @game) { save() }
   }
 
   pub fn redo_move() {
     @held = none
-    if @history.redo(edit @game) { save() }
+    if not catch_up() and @history.redo(edit @game) { save() }
   }
 
   pub fn press_in_tray(pointer: Int, index: Size, at: Point) {
