@@ -1,7 +1,7 @@
 // A puzzle is graded by how much of its stencils' outlines cancels in the known solution.
-import ./picture { Picture, Square, side }
+import ./picture { Picture, Square, door_count, side }
 import ./stencil { Stencil }
-import ./wall { open_doors }
+import ./wall { layers_over, open_doors }
 
 // The side of a door, named by the squares that it separates.
 data Edge { before: Square, after: Square }
@@ -36,16 +36,82 @@ pub proof fn outlines_cancel_in_pairs(a: Picture, b: Picture, before: Square, af
   claim edge.borders(a.flipped_by(b)) == (edge.borders(a) != edge.borders(b))
 }
 
+// The stencil covers the square on one side of the edge, and not the one on the other.
+spec fn runs_along(stencil: Stencil, edge: Edge) -> Bool {
+  stencil.squares().has(edge.before) != stencil.squares().has(edge.after)
+}
+
+spec fn outlines_along(edge: Edge, stencils: [Stencil]) -> Int {
+  stencils.count(stencil => runs_along(stencil, edge))
+}
+
+// Every side of every door is among the edges just once, and there's nothing else.
+pub proof fn edges_are_the_sides_of_doors(edge: Edge) {
+  spec is_side = (edge.before.is_on_wall() or edge.after.is_on_wall())
+    and ((edge.after.column == edge.before.column + 1 and edge.after.row == edge.before.row)
+      or (edge.after.row == edge.before.row + 1 and edge.after.column == edge.before.column))
+  claim edges.count_of(edge) == Int(is_side)
+}
+
 // Both are counted in sides of a door.
 pub data Outlines { total: Int, cancelled: Int }
 
 pub fn Outlines.of(solution: [Stencil]) -> Outlines {
+  // Along each edge, the outlines cancel two at a time, and only an odd one is left.
+  claim result.total == edges.sum(edge => outlines_along(edge, solution))
+  claim result.cancelled == edges.sum(edge => 2 * (outlines_along(edge, solution) / 2))
+  claim 0 <= result.cancelled <= result.total
+
   total = solution.sum(stencil => outline_length(stencil.footprint()))
-  Outlines { total, cancelled: total - outline_length(open_doors(solution)) }
+  picture = open_doors(solution)
+  proof lengths_add_up(solution)
+  proof odd_outlines_are_left(solution, picture)
+  Outlines { total, cancelled: total - outline_length(picture) }
+}
+
+// Adding up stencil by stencil gives the same length as adding up edge by edge.
+proof fn lengths_add_up(stencils: [Stencil]) {
+  claim stencils.sum(stencil => edges.count(edge => runs_along(stencil, edge)))
+    == edges.sum(edge => outlines_along(edge, stencils))
+
+  sum_by_rows_or_columns(
+    stencils,
+    edges,
+    (stencil, edge) => Int(runs_along(stencil, edge)),
+    stencil => edges.count(edge => runs_along(stencil, edge)),
+    edge => outlines_along(edge, stencils),
+  )
+}
+
+// The picture has an outline just where the stencils have an odd number.
+proof fn odd_outlines_are_left(stencils: [Stencil], picture: Picture) {
+  require every door in 0..door_count {
+    picture.has(door) == (layers_over(stencils, door) % 2 == 1)
+  }
+
+  claim every edge in edges {
+    edge.borders(picture) == (outlines_along(edge, stencils) % 2 == 1)
+  } by {
+    parity_along(edge, stencils)
+  }
+}
+
+proof fn parity_along(edge: Edge, stencils: [Stencil]) {
+  claim outlines_along(edge, stencils) % 2
+    == (
+      stencils.count(stencil => stencil.squares().has(edge.before))
+        + stencils.count(stencil => stencil.squares().has(edge.after))
+    ) % 2
+
+  if stencils.size > 0 { parity_along(edge, stencils[..stencils.size - 1]) }
 }
 
 // It's rounded down.
 pub fn Outlines.percent_cancelled(self) -> Int {
+  claim if @total > 0 and @cancelled >= 0 {
+    result * @total <= @cancelled * 100 < (result + 1) * @total
+  }
+
   if @total == 0 { 0 } else { @cancelled * 100 / @total }
 }
 
@@ -70,4 +136,23 @@ pub fn Outlines.grade(self) -> Grade {
     percent if percent >= Grade.sophomore.least_percent => :sophomore
     else => :freshman
   }
+}
+
+// The rule from end to end, with README.md's shares and not the table's.
+pub proof fn grade_follows_the_outlines(solution: [Stencil]) {
+  spec total = edges.sum(edge => outlines_along(edge, solution))
+  spec cancelled = edges.sum(edge => 2 * (outlines_along(edge, solution) / 2))
+
+  require total > 0
+
+  claim Outlines.of(solution).grade()
+    == if cancelled * 100 >= 60 * total {
+      Grade.senior
+    } else if cancelled * 100 >= 45 * total {
+      :junior
+    } else if cancelled * 100 >= 30 * total {
+      :sophomore
+    } else {
+      :freshman
+    }
 }
