@@ -4,7 +4,6 @@ import widgets/toasts
 import ./gallery { Gallery }
 import ./help { tip_for }
 import ./hints
-import ./links
 import ./play { Play }
 import ./preferences
 import ./progress
@@ -68,8 +67,8 @@ view Shared(code: Text, title: Text = "") at "/shared/{code}" in School {
   live name = if title.is_blank() { "Untitled" } else { title.first_bytes(160) }
 
   <title>"{@name} · Open, Shut, Open"</title>
-  if links.decode(code) is some(solution) {
-    <Play puzzle={Puzzle { id: code, title: @name, solution }} caption="A homemade puzzle">
+  if Puzzle.shared(code, @name) is some(puzzle) {
+    <Play puzzle={puzzle} caption="A homemade puzzle">
       <a class="button primary" href="/puzzles">"More puzzles"</a>
     </Play>
   } else {

@@ -1,5 +1,6 @@
 // The puzzles that come with the page.
 import ./difficulty { Outlines }
+import ./links
 import ./picture { Picture }
 import ./stencil { Stencil }
 
@@ -17,8 +18,30 @@ pub table Paint | letter: Char | color: Literal {
 }
 
 // A puzzle has no picture apart from what its solution makes, so it can always be solved.
-// Progress is saved under its `id`.
-pub data Puzzle { id: Text, title: Text, solution: List<Stencil>, paints: List<Paint?> = [] }
+// Progress is saved under its `id`, which only this file chooses.
+pub type Puzzle {
+  pub readonly id: Text,
+  pub readonly title: Text,
+  pub readonly solution: List<Stencil>,
+  pub readonly paints: List<Paint?> = [],
+}
+
+// The puzzle that a link holds, or none if the link is broken.
+pub fn Puzzle.shared(code: Str, title: Str) -> Puzzle? {
+  claim result?.solution == links.decode(code)
+  claim if result is some(puzzle) { puzzle.id == code and puzzle.title == title }
+
+  Puzzle { id: code, title, solution: try links.decode(code) }
+}
+
+// Whatever they're called, two links only share a wall and a mark if they hold the same stencils.
+pub proof fn links_are_kept_apart(code: Str, title: Str, other_code: Str, other_title: Str) {
+  claim if Puzzle.shared(code, title) returns some(one)
+      and Puzzle.shared(other_code, other_title) returns some(other)
+      and one.id == other.id {
+    one.solution == other.solution
+  }
+}
 
 pub fn Puzzle.outlines(self) -> Outlines { Outlines.of(@solution) }
 

@@ -20,4 +20,9 @@ test "no two puzzles have the same title" {
   expect Set.of(yearbook.map(puzzle => puzzle.title)).size == yearbook.size
 }
 
+test "no two puzzles are saved under the same id, and no link has one of theirs" {
+  expect Set.of(yearbook.map(puzzle => puzzle.id)).size == yearbook.size
+  for puzzle in yearbook { expect Puzzle.shared(puzzle.id, puzzle.title) is none }
+}
+
 expect yearbook[0].paints[44] == :blue and yearbook[0].paints[40] == :white
