@@ -86,7 +86,7 @@ pub fn Game.turn(edit self, index: Size) {
   @pieces[index].stencil = @pieces[index].stencil.turned()
 }
 
-spec fn changes_only(index: Int, before: Game, after: Game) -> Bool {
+pub spec fn changes_only(index: Int, before: Game, after: Game) -> Bool {
   after.solution == before.solution and every other in 0..before.pieces.size {
     other == index or after.pieces.get(other) == before.pieces.get(other)
   }

@@ -1,5 +1,5 @@
 // A press on a stencil, from when the pointer goes down until it lifts.
-import ./game { Game }
+import ./game { Game, changes_only }
 import ./picture { Square, side }
 import ./stencil { Pose, Stencil }
 
@@ -88,6 +88,9 @@ pub fn Grip.turn(edit self) {
 
 // Lets a dragged stencil go, either on the wall or away from it.
 pub fn Grip.drop_in(self, edit game: Game) {
+  claim changes_only(@index, old game, game)
+  claim game.pieces[@index].stencil.pose.turns == @stencil.pose.turns
+
   if @at.is_near_wall() or @middle().is_near_wall() {
     game.lay(@index, centered(@stencil, @middle()))
   } else {

@@ -7,9 +7,18 @@ pub data Hint { index: Size, pose: Pose }
 // Stencils are matched to places by the doors that they cover. So one that's in its twin's place,
 // or is turned in a way that makes no difference, is left alone.
 pub fn next_hint(game: Game) -> Hint? {
+  claim if result is some(hint) {
+    hint.index < game.pieces.size and any goal in game.solution {
+      game.pieces[hint.index].stencil.posed(hint.pose).footprint() == goal.footprint()
+    }
+  }
+
   var vacant = copy game.solution
   var misplaced = List<Size>()
   for index, piece in game.pieces {
+    invariant every goal in vacant { game.solution.has(goal) }
+    invariant every earlier in misplaced { earlier < index }
+
     covered = piece.stencil.footprint()
     if piece.is_laid and vacant.find_where(goal => goal.footprint() == covered) is some(place) {
       _ = vacant.remove(place)
@@ -24,6 +33,8 @@ pub fn next_hint(game: Game) -> Hint? {
 }
 
 fn pose_matching(stencil: Stencil, goal: Stencil) -> Pose? {
+  claim if result is some(pose) { stencil.posed(pose).footprint() == goal.footprint() }
+
   for turns in 0..4 {
     pose = Pose { ..goal.pose, turns }
     if stencil.posed(pose).footprint() == goal.footprint() { return pose }

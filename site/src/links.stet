@@ -6,12 +6,29 @@ import ./stencil { Stencil }
 const doors_per_digit = 4
 const digit_count = door_count / doors_per_digit
 
+spec fn is_set(code: [u8], door: Int) -> Bool {
+  code.get(door / 4) is some(byte)
+    and byte.to_digit(16) is some(digit)
+    and ((digit >> (door % 4)) & 1) == 1
+}
+
 pub fn encode_picture(picture: Picture) -> Text {
+  claim result.size == digit_count and every byte in result.bytes { byte.to_digit(16) is not none }
+  claim every door in 0..door_count { is_set(result, door) == picture.has(door) }
+
   var code = ""
   for place in 0..digit_count {
+    invariant code.size == place
+    invariant every door in 0..place * doors_per_digit { is_set(code, door) == picture.has(door) }
+
     var digit = 0
     for bit in 0..doors_per_digit {
       if picture.has(place * doors_per_digit + bit) { digit |= 1 << bit }
+    }
+
+    prove 0 <= digit < 16
+    prove every bit in 0..doors_per_digit {
+      (((digit >> bit) & 1) == 1) == picture.has(place * doors_per_digit + bit)
     }
 
     code.add(digit.hex(1))
@@ -21,6 +38,12 @@ pub fn encode_picture(picture: Picture) -> Text {
 }
 
 pub fn decode_picture(code: Str) -> Picture? {
+  claim (result is not none)
+    == (code.size == digit_count and every byte in code.bytes { byte.to_digit(16) is not none })
+  claim if result is some(picture) {
+    every door in 0..door_count { picture.has(door) == is_set(code, door) }
+  }
+
   if code.size != digit_count { return none }
   var digits = List<Int>()
   for byte in code.bytes { digits.push(try byte.to_digit(16)) }

@@ -17,6 +17,7 @@ pub type Stage = admiring | hush | running(place: Size, ms: Int) | over
 
 pub fn stage_at(elapsed_ms: Size, students: Size) -> Stage {
   claim if result is :running(place, _) { place < students }
+  claim (result is :over) == (elapsed_ms >= admiring_ms + hush_ms + students * run_ms)
 
   if elapsed_ms < admiring_ms { return :admiring }
   running_ms = elapsed_ms - admiring_ms - hush_ms
@@ -25,12 +26,28 @@ pub fn stage_at(elapsed_ms: Size, students: Size) -> Stage {
   if place < students { :running(place, running_ms % run_ms - run_up * column_ms) } else { :over }
 }
 
+// The students run in order, and nobody's left out: each has a turn that crosses the whole wall.
+pub proof fn everyone_runs_in_turn(students: u8, place: u8, ms: Int) {
+  require place < students and -1 <= ms <= side * column_ms
+
+  spec reaches_wall = admiring_ms + hush_ms + Int(place) * run_ms + run_up * column_ms
+  claim stage_at(reaches_wall + ms, students) == :running(place, ms)
+}
+
 pub fn columns_run(ms: Int) -> F64 { F64(ms) / F64(column_ms) }
 
 // A student flips each door on drawing level with it.
 pub fn doors_at(stage: Stage, line: [Stencil]) -> Picture {
   require if stage is :running(place, _) { place < line.size } else { true }
-  claim if stage is :over {
+  claim if stage is :hush { result.is_blank() }
+  claim if stage is :running(place, ms) {
+    every door in 0..door_count {
+      is_flipped = line[place].covers(door) and door % side * column_ms <= ms
+      result.has(door) == ((layers_over(line[..place], door) + Int(is_flipped)) % 2 == 1)
+    }
+  }
+
+  claim if stage is :admiring | :over {
     every door in 0..door_count { result.has(door) == (layers_over(line, door) % 2 == 1) }
   }
 

@@ -88,6 +88,9 @@ pub view Victory(stencils: [Stencil], paints: [Paint?], goal: view(), children: 
 
 // The order always changes, unless there's only one student.
 fn reordered(line: [Runner], seed: Int) -> List<Runner> {
+  claim is_permutation(result, line)
+  claim if line.size > 1 and line[0].student != line[line.size - 1].student { result != line }
+
   var rng = random.new(seed)
   var shuffled: List<Runner> = copy line
   rng.shuffle(edit shuffled)
