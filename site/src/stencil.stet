@@ -13,6 +13,7 @@ pub type Shape {
   pub readonly height: Span,
   pub readonly squares: List<Square>,
 }
+  claim not @squares.is_empty()
   claim every square in @squares { 0 <= square.column < @width and 0 <= square.row < @height }
 
 // How a stencil is turned, and where the top left corner of its box then is.
