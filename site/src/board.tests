@@ -135,6 +135,51 @@ test "a second finger is ignored, and an interrupted touch changes nothing" {
   expect open_lockers(tab) == at_first
 }
 
+test "a key that makes a move ends a drag" {
+  tab = with_cleo_laid()
+  press_keys(tab, "right ctrl+z")
+  press_at(tab, 300.0, 300.0)
+  tab.point_at(wall, 800.0, 800.0)
+  tab.press(each("right", "ctrl+shift+z"))
+  tab.pointer_up()
+  expect open_lockers(tab) == [24, 25, 34, 35]
+}
+
+test "the held stencil stays the chosen one" {
+  tab = open_tab("/")
+  carry_from_tray(tab, "Cleo", 720.0, 180.0)
+  tab.press("n")
+  tab.pointer_up()
+  expect tab.texts(css(".holder[aria-current]")) == ["Cleo"]
+}
+
+test "a touch from the tray that's interrupted lays nothing" {
+  tab = open_tab("/")
+  cleo = tab.bounding_box("Cleo's stencil")
+  tab.finger_down("Cleo's stencil", cleo.width / 2.0, cleo.height / 2.0)
+  tab.finger_move(wall, 900.0, 900.0)
+  expect open_lockers(tab) == [89, 90, 99, 100]
+  tab.cancel_touch()
+  expect open_lockers(tab) == [] and tab.is_disabled("Undo")
+}
+
+test "an interrupted touch doesn't end the mouse's drag" {
+  tab = with_cleo_laid()
+  press_at(tab, 300.0, 300.0)
+  tab.point_at(wall, 900.0, 900.0)
+  tab.finger_down(wall, 100.0, 100.0)
+  tab.cancel_touch()
+  tab.pointer_up()
+  expect open_lockers(tab) == [89, 90, 99, 100]
+}
+
+test "a right click lays nothing" {
+  tab = open_tab("/")
+  tab.point_at(wall, 500.0, 500.0)
+  tab.right_click(wall)
+  expect open_lockers(tab) == []
+}
+
 test "a turned stencil is drawn over the doors that it flips" {
   tab = open_blank_tab()
   tab.set_reduced_motion(true)

@@ -42,6 +42,19 @@ test "taking a stencil off and clearing the wall can both be undone" with test_t
   expect open_lockers(tab) == [23, 24, 33, 34] and tab.count(css(".laid")) == 1
 }
 
+test "Backspace takes off just the chosen stencil" with test_tabs {
+  tab = open_tab("/")
+  press_keys(tab, "up n n up n backspace")
+  expect open_lockers(tab) == [23, 24, 33, 34]
+}
+
+test "Enter on a stencil that isn't the chosen one chooses it, and turns nothing" with test_tabs {
+  tab = open_tab("/")
+  tab.focus("Ada's stencil")
+  press_keys(tab, "n enter")
+  expect tab.texts(css(".holder[aria-current]")) == ["Ada"] and tab.is_disabled("Undo")
+}
+
 test "a hint leaves a stencil that's right, and moves one that's wrong" with test_tabs {
   tab = open_tab("/")
   press_keys(tab, "r r r up left left n up")
