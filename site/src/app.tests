@@ -29,6 +29,7 @@ test "the yearbook lists the puzzles by grade, and opens any of them" {
   tab.click(css(".photo", showing: "Secret Admirer"))
   expect tab.texts(css(".goal"))
     == ["Puzzle 8 of 24 Secret Admirer Sophomore 36% of the outlines cancel"]
+  expect (tab.attribute(css(".gauge div"), "style") else "").contains("width: 36%")
 }
 
 test "a win leads to a fresh wall, whose keys work at once" {

@@ -26,6 +26,31 @@ test "wins in two tabs are both kept, and the first screen moves on" {
   expect first.is_visible("Math Class")
 }
 
+test "the yearbook shows each picture, and gives color and a sticker only to a solved one" {
+  tab = open_tab("/puzzles/2")
+  take_hints(tab, 3)
+  tab.click("Puzzles")
+  (first, second) = (".photo[href='/puzzles/1']", ".photo[href='/puzzles/2']")
+  expect tab.count(css("{first} .lit")) == 36 and tab.count(css("{second} .lit")) == 25
+  expect tab.count(css("{first} .lit[fill='#6cc9ff']")) == 0 and tab.count(css(".sticker")) == 1
+  expect tab.count(css("{second} .lit[fill='#ffa23e']")) == 9
+  expect tab.attribute(css("{second} .sticker"), "aria-label") == "Solved with hints"
+
+  tab.visit("/puzzles/1")
+  press_keys(tab, eye_keys)
+  tab.click("Puzzles")
+  expect tab.count(css("{first} .lit[fill='#6cc9ff']")) == 4
+  expect tab.attribute(css("{first} .sticker"), "aria-label") == "Solved without a hint"
+}
+
+test "once every puzzle is solved, the first screen has the last" {
+  records = yearbook.map(puzzle => json.encode(puzzle.title) + `:{"mark":"unaided"}`)
+  tab = open_blank_tab()
+  tab.store(:local, "progress", `{"records":{` + records.join(",") + `}}`)
+  tab.visit("/")
+  expect tab.is_visible("Puzzle 24 of 24")
+}
+
 test "a hint still counts after Clear and a reload, but not in a new game" {
   tab = open_tab("/")
   marks = open_tab("/puzzles")

@@ -87,6 +87,16 @@ test "a tab that missed another's moves catches up, and doesn't save over them" 
   expect tab.stored(:local, "progress") == elsewhere.stored(:local, "progress")
 }
 
+test "Play again joins an attempt that the tab hadn't heard of" {
+  elsewhere = open_tab("/puzzles/1", browser: "elsewhere")
+  take_hints(elsewhere, 2)
+  tab = open_tab("/puzzles/1")
+  take_hints(tab, 3)
+  tab.store(:local, "progress", elsewhere.stored(:local, "progress"), is_heard: false)
+  tab.click("Play again")
+  expect open_lockers(tab) == open_lockers(elsewhere)
+}
+
 type Move = hint | up | turn | take_off | next | undo | redo | reload | win
 
 fn make(tab: BrowserTab, move: Move) {

@@ -17,10 +17,12 @@ fn wait_for(tab: BrowserTab, words: Str) {
 test "the students run past one at a time, and leave the picture in color" {
   tab = after_a_win()
   expect tab.is_visible("Solved!") and open_lockers(tab) == eye()
-  for (name, already_open) in [("Ada", 0), ("Ben", 44), ("Cleo", 32)] {
+  for (name, already_open, squares) in [("Ada", 0, 44), ("Ben", 44, 12), ("Cleo", 32, 4)] {
     wait_for(tab, "{name} runs past.")
     expect open_lockers(tab).size == already_open and tab.count(css(".running")) == 1
     expect tab.texts(css(".order [aria-current]")) == [name]
+    film = tab.attribute(css(".laid .film"), "d") else ""
+    expect film.bytes.count(byte => byte == 'M') == squares
   }
 
   blue = css(".open .inside[fill='#6cc9ff']")

@@ -51,6 +51,35 @@ test "a cut outlasts a reload, but isn't offered for another picture or count" {
   expect not tab.is_visible("Play it")
 }
 
+test "a cut isn't offered for another picture of the same size" {
+  tab = with_a_staircase()
+  cut_in_two(tab)
+  expect tab.is_visible("Play it")
+  tab.focus(surface)
+  press_keys(tab, "space up space")
+  expect open_lockers(tab) == [1, 2, 12, 13, 23, 24, 34, 45] and not tab.is_visible("Play it")
+}
+
+test "Undo can't erase what was drawn in another tab" {
+  first = with_a_staircase()
+  expect not first.is_disabled("Undo")
+  second = open_tab("/make")
+  second.focus(surface)
+  press_keys(second, "down space")
+  expect open_lockers(first) == (staircase + [11]).sorted() and first.is_disabled("Undo")
+}
+
+test "a second finger doesn't draw, and an interrupted stroke is kept" {
+  tab = open_tab("/make")
+  tab.finger_down(surface, 50.0, 50.0)
+  tab.finger_down(surface, 950.0, 950.0, finger: 2)
+  tab.finger_move(surface, 250.0, 50.0)
+  tab.finger_up(finger: 2)
+  tab.cancel_touch()
+  tab.reload()
+  expect open_lockers(tab) == [1, 2, 3]
+}
+
 test "a quick stroke leaves no gaps, and one from an open door shuts doors" {
   tab = open_tab("/make")
   for (from, to) in [(550.0, 1300.0), (750.0, 250.0)] {
