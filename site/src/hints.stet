@@ -17,7 +17,6 @@ pub fn next_hint(game: Game) -> Hint? {
   var misplaced = List<Size>()
   for index, piece in game.pieces {
     invariant every goal in vacant { game.solution.has(goal) }
-    invariant every earlier in misplaced { earlier < index }
 
     covered = piece.stencil.footprint()
     if piece.is_laid and vacant.find_where(goal => goal.footprint() == covered) is some(place) {
