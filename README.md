@@ -28,37 +28,47 @@ It's written in Stet, whose pages are experimental. It has only been tried in Ch
    total length, less the picture's outline, over that total. Sophomore starts at 30%, Junior at
    45% and Senior at 60%. The brief gives no measure, so this one is a choice.
 5. An attempt lasts until it's won, and a hint costs its star, even after Undo, Clear or a reload.
-   A mark never falls. A shared puzzle's wall and mark go by the stencils in its link, not its title.
+   A mark never falls. A shared puzzle's wall and mark go by the code in its link, not its title.
 6. Tabs that have the same puzzle open share one attempt, which the brief leaves open. A move in one
    shows in the others, where it ends any drag and empties Undo, and a hint in any of them counts. A
    win gives the others a fresh wall. If a tab has missed a move, its next press only catches it up.
 
 ## What's proved
 
-The rules are in site/src, in files that have no vars or views.
+Each row is proved for every input, of calls that return. The files are in site/src. No proof says
+what the page draws, or that a handler passes these rules the right values.
 
-| For every input | File |
-|-|-|
-| A door is open exactly when an odd number of laid stencils cover it, in any order. | wall, game |
-| Every square of a stencil is on the wall, and its squares stay as far apart as they were cut. | stencil |
-| A move changes one stencil at most, and never adds, loses or reshapes one. | game |
-| A game is won exactly when every stencil is laid and every door matches the known solution's. | game |
-| Every game can be won, from any position. | game |
-| Two outlines along the same edge cancel, and a grade follows exactly from the share that has cancelled. Measuring that share is only tested. | difficulty |
-| In the run, each student leaves the doors as the next finds them, and the last leaves the picture. | parade |
-| Only a win earns a mark, a mark never falls, and a win with a hint earns no star. Remembering that a hint was taken is only tested. | record |
+| What's proved | Where it stops | File |
+|-|-|-|
+| A door is open exactly when an odd number of laid stencils cover it, in any order. | | wall, game |
+| A stencil covers just the doors that it was cut from. Wherever it's put, all of it is on the wall, pushed back no further than it has to be, and its squares stay as far apart as they were cut. | | stencil |
+| A turn is a quarter clockwise, never mirrors, and leaves the stencil on or off the wall as it was. | Turning about the middle is only tested. | stencil, game |
+| Laying, turning, taking off or dropping a stencil changes no other, and no move adds, loses or reshapes one. | Where a drag lands is only tested. | game, grip |
+| A game is won exactly when every stencil is laid and every door matches the known solution's. The wrong doors are just those that don't match. | That a drag only wins once it's let go is only tested. | game |
+| Every game can be won, from any position. | | game |
+| A hint puts a stencil over just the doors of one in the known solution. | That there's always a hint, and that hints lead to a win, are only tested. | hints |
+| Every side of every door is counted once, and along each the outlines cancel two at a time. The percentage is that share, rounded down, and the grades start at exactly 30, 45 and 60%. | | difficulty |
+| In the run, each student has a turn, in order, and flips just their own doors, from left to right, on top of what the others left. The last leaves the picture. A new order has the same students and stencils. | Keeping time is only tested. | parade, victory |
+| Only a win earns a mark, and a mark never falls. A hint on record stays until a win, and that win earns a star exactly when there's none. No handler works out a hint without first calling `save_hint`. | That this reaches the right puzzle's record is only tested. | record, app |
+| An unfinished wall is resumed from its record just as it was left, and a won one starts afresh. A saved wall that was edited by hand can't put a stencil over an edge. | Writing the record to the browser's storage and reading it back are only tested. | record |
+| A link's code gives back the stencils that were put in it, over the same doors. Two links only have the same id, which walls and marks are saved under, if they hold the same stencils. | The title and the rest of the address are only tested. | links, puzzles |
 
-That a drawing's stencils make that drawing is checked on every cut. That the cutter finds some is
-only tested. It prefers stencils that are in one part, but a scattered drawing can get some that
-aren't.
+## What's checked as it runs
+
+That a drawing's stencils make that drawing is checked on every cut, and again before the workshop
+offers a saved one. That the cutter finds some is only tested. It prefers stencils that are in one
+part, but a scattered drawing can get some that aren't.
 
 ## What's only tested
 
-That turns go clockwise and never mirror, that hints lead to a win, that links read back, and that
-each of the 24 puzzles makes the picture beside it in site/src/puzzles.txt. So is all that the page
-draws and does: dragging, touch, keys, undo, saving, the workshop, and fitting on small screens.
+That each of the 24 puzzles makes the picture beside it in site/src/puzzles.txt, and has an id of its
+own. So is all that the page draws and does: dragging, touch, keys, undo, saving, the yearbook, the
+workshop, and fitting on small screens. Rule 6 is tested by examples, and by random moves in two
+tabs. A browser has no lock on its storage, so if two tabs save within a few milliseconds, one's
+change can still be lost.
 
-The sounds are neither proved nor tested, apart from the state of their switch.
+The sounds are neither proved nor tested, apart from the state of their switch. Nor is recovering
+from a press whose release the browser never reports.
 
 ## Stet's parts
 
