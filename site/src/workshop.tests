@@ -93,3 +93,12 @@ test "a quick stroke leaves no gaps, and one from an open door shuts doors" {
   tab.click("Undo")
   expect open_lockers(tab) == [16, 17, 18, 19, 20]
 }
+
+test "a tab that missed another's drawing doesn't save over it" {
+  tab = open_tab("/make", browser: "asleep")
+  tab.store(:local, "project", with_a_staircase().stored(:local, "project"), is_heard: false)
+  tab.press_in(surface, "down")
+  tab.press("space")
+  tab.reload()
+  expect open_lockers(tab) == (staircase + [11]).sorted()
+}
