@@ -102,3 +102,47 @@ test "a tab that missed another's drawing doesn't save over it" {
   tab.reload()
   expect open_lockers(tab) == (staircase + [11]).sorted()
 }
+
+fn saved_project(tab: BrowserTab) -> Project {
+  json.decode<Project>(tab.stored(:local, "project") else "\{}")
+}
+
+type Use = key | stroke | stroke_under_way | undo | clear | cut | title | count
+
+test "no control loses a door or a cut that its tab hasn't shown" {
+  tab = with_a_staircase()
+  tab.type("Stencils", "2")
+  elsewhere = open_tab("/make", browser: "elsewhere")
+  elsewhere.store(:local, "project", tab.stored(:local, "project"))
+  elsewhere.press_in(surface, "down")
+  elsewhere.press("space")
+  cut_in_two(elsewhere)
+
+  use = Use.all[each(0..Use.all.size)]
+  if use is :stroke | :stroke_under_way { tab.point_at(surface, 950.0, 950.0) }
+  if use is :stroke_under_way { tab.pointer_down() }
+  tab.store(
+    :local,
+    "project",
+    elsewhere.stored(:local, "project"),
+    is_heard: use is :stroke_under_way,
+  )
+  match use {
+    :key => tab.press_in(surface, "space")
+    :stroke | :stroke_under_way => {
+      if use is :stroke { tab.pointer_down() }
+      tab.point_at(surface, 850.0, 950.0)
+      tab.pointer_up()
+    }
+    :undo => tab.click("Undo")
+    :clear => tab.click("Clear")
+    :cut => tab.click("Cut into stencils")
+    :title => tab.type("Title", "Stairs")
+    :count => tab.type("Stencils", "3")
+  }
+
+  wait(1s)
+  tab.reload()
+  expect open_lockers(elsewhere).all(locker => open_lockers(tab).has(locker))
+  expect saved_project(tab).last_cut == saved_project(elsewhere).last_cut
+}
