@@ -2,10 +2,18 @@
 import ./grip { Point }
 import ./lockers { Lockers, point_of }
 import ./paths { unit }
-import ./picture { Picture, Square, side }
+import ./picture { Door, Picture, Square, side }
+
+// Some doors to open, or to shut. The easel reports these, and never a whole picture, since the one
+// that it shows may be behind another tab's.
+pub data Dab { doors: List<Door>, opens: Bool }
+
+pub fn Dab.over(self, picture: Picture) -> Picture {
+  Picture.of(door => if @doors.has(door) { @opens } else { picture.has(door) })
+}
 
 // A stroke opens doors if it began on a shut one, and otherwise shuts them.
-data Stroke { pointer: Int, opens: Bool, at: Point, picture: Picture }
+data Stroke { pointer: Int, at: Point, dab: Dab }
 
 // A fast pointer skips doors between two events, so this walks the line that joins them.
 fn Stroke.extend_to(edit self, to: Point) {
@@ -13,20 +21,21 @@ fn Stroke.extend_to(edit self, to: Point) {
   for step in 1..=steps {
     share = F64(step) / F64(steps)
     point = Point { x: @at.x + (to.x - @at.x) * share, y: @at.y + (to.y - @at.y) * share }
-    if point.square().door() is some(door) and @picture.has(door) != @opens { @picture.flip(door) }
+    if point.square().door() is some(door) and not @dab.doors.has(door) { @dab.doors.push(door) }
   }
 
   @at = to
 }
 
-pub view Easel(picture: Picture, on.draw: Picture, children: view()) {
+pub view Easel(picture: Picture, on.draw: Dab, children: view()) {
   var stroke: Stroke? = none
   var cursor = Square { column: 0, row: 0 }
 
   fn begin(event: PointerEvent) {
     if event.button != 0 or (@stroke is some(other) and other.pointer != event.id) { return }
     at = point_of(event)
-    @stroke = Stroke { pointer: event.id, opens: not picture.has_square(at.square()), at, picture }
+    dab = Dab { doors: [], opens: not picture.has_square(at.square()) }
+    @stroke = Stroke { pointer: event.id, at, dab }
     extend(event)
   }
 
@@ -37,7 +46,7 @@ pub view Easel(picture: Picture, on.draw: Picture, children: view()) {
   }
 
   fn finish(event: PointerEvent) {
-    if @stroke?.pointer == event.id and @stroke.take() is some(ended) { on.draw(ended.picture) }
+    if @stroke?.pointer == event.id and @stroke.take() is some(ended) { on.draw(ended.dab) }
   }
 
   fn move_cursor(across: Int, down: Int) {
@@ -46,13 +55,12 @@ pub view Easel(picture: Picture, on.draw: Picture, children: view()) {
   }
 
   fn flip_at_cursor() {
-    var flipped = copy picture
-    flipped.flip(@cursor.door() else panic("the cursor stays on the wall"))
-    on.draw(flipped)
+    door = @cursor.door() else panic("the cursor stays on the wall")
+    on.draw(Dab { doors: [door], opens: not picture.has(door) })
   }
 
   <Lockers
-    open={@stroke?.picture else picture}
+    open={if @stroke is some(stroke) { stroke.dab.over(picture) } else { picture }}
     class="easel"
     tabindex="0"
     aria-description="The arrow keys pick a door, and Space flips it."

@@ -9,7 +9,7 @@ import ./corridor { Corridor }
 import ./cutouts { LaidStencil, Swatch, widest_span }
 import ./cutter { StencilCount, cut, doors_per_stencil, most_stencils }
 import ./difficulty { Outlines }
-import ./easel { Easel }
+import ./easel { Dab, Easel }
 import ./goal { Difficulty }
 import ./links
 import ./picture { Picture }
@@ -36,12 +36,28 @@ pub view Workshop() {
     @project.change(it => it.picture = links.encode_picture(drawn))
   }
 
-  fn draw(drawn: Picture) {
+  // Takes in any save that this tab has missed, and returns whether there was one. Clear, Undo and
+  // a cut then do nothing, since they'd replace work that hasn't been seen.
+  fn catch_up() -> Bool {
+    shown = copy @project.value
+    @project.read_again()
+    @project.value != shown
+  }
+
+  fn draw(dab: Dab) {
+    _ = catch_up()
     @history.record(@picture)
-    show(drawn)
+    show(dab.over(@picture))
+  }
+
+  fn clear() {
+    if catch_up() { return }
+    @history.record(@picture)
+    show(Picture.blank())
   }
 
   fn undo_drawing() {
+    if catch_up() { return }
     var earlier = copy @picture
     @history.undo(edit earlier)
     show(earlier)
@@ -52,6 +68,7 @@ pub view Workshop() {
 
     // The search holds up the page, so the button gets a moment to show that it's busy.
     await sleep(50ms)
+    if catch_up() { return }
     stencils = cut(@picture, @count, Random.below(1_000_000)) else return
     @project.change(it => it.last_cut = links.encode(stencils))
   }
@@ -120,7 +137,7 @@ pub view Workshop() {
         <button disabled={not @history.can_undo()} on.click={undo_drawing()}>
           <Icon name={icons.undo_2}/>"Undo"
         </button>
-        <button disabled={@picture.is_blank()} on.click={draw(Picture.blank())}>
+        <button disabled={@picture.is_blank()} on.click={clear()}>
           <Icon name={icons.eraser}/>"Clear"
         </button>
       </div>
