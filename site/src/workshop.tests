@@ -146,3 +146,23 @@ test "no control loses a door or a cut that its tab hasn't shown" {
   expect open_lockers(elsewhere).all(locker => open_lockers(tab).has(locker))
   expect saved_project(tab).last_cut == saved_project(elsewhere).last_cut
 }
+
+test "a stroke is kept though its release never comes" {
+  tab = open_tab("/make")
+  tab.point_at(surface, 50.0, 50.0)
+  tab.pointer_down()
+  tab.point_at(surface, 350.0, 50.0)
+  expect open_lockers(tab) == [1, 2, 3, 4]
+  tab.reload()
+  expect open_lockers(tab) == [1, 2, 3, 4]
+}
+
+// The browser takes the pointer from an element when it finds that the button is no longer down.
+test "a mouse whose release was lost stops drawing" {
+  tab = open_tab("/make")
+  tab.point_at(surface, 50.0, 50.0)
+  tab.pointer_down()
+  tab.fire_event(surface, "lostpointercapture")
+  tab.point_at(surface, 350.0, 50.0)
+  expect open_lockers(tab) == [1]
+}
