@@ -203,3 +203,26 @@ test "the keys still work after a button has disabled itself" {
   tab.press("up")
   expect open_lockers(tab) == at_first
 }
+
+test "a drag whose release is lost ends, and changes nothing" {
+  tab = with_cleo_laid()
+  source = each(wall, "Cleo's stencil")
+  if source == wall {
+    press_at(tab, 300.0, 300.0)
+  } else {
+    carry_from_tray(tab, "Cleo", 500.0, 500.0)
+  }
+
+  tab.point_at(wall, 900.0, 900.0)
+  expect open_lockers(tab) == [89, 90, 99, 100]
+  tab.fire_event(source, "lostpointercapture")
+  tab.point_at(wall, 700.0, 700.0)
+  expect open_lockers(tab) == at_first and tab.count(css(".carried")) == 0
+}
+
+test "a pointer that presses again gives up the stencil that it held" {
+  tab = open_tab("/")
+  carry_from_tray(tab, "Cleo", 900.0, 900.0)
+  tab.fire_event("Ben's stencil", "pointerdown")
+  expect open_lockers(tab) == [] and tab.texts(css(".holder[aria-current]")) == ["Ben"]
+}

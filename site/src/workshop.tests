@@ -166,3 +166,21 @@ test "a mouse whose release was lost stops drawing" {
   tab.point_at(surface, 350.0, 50.0)
   expect open_lockers(tab) == [1]
 }
+
+test "what a stroke has drawn stays, and is one step to undo, however the stroke ends" {
+  tab = with_a_staircase()
+  tab.point_at(surface, 750.0, 950.0)
+  tab.pointer_down()
+  for x in [850.0, 950.0] {
+    tab.point_at(surface, x, 950.0)
+    expect open_lockers(open_tab("/make")) == open_lockers(tab)
+  }
+
+  ending = each("pointerup", "pointercancel", "lostpointercapture", "pointerdown")
+  tab.fire_event(surface, ending)
+  tab.pointer_up()
+  if ending == "pointerdown" { tab.click("Undo") }  // That press began a stroke of its own.
+  expect open_lockers(tab) == staircase + [98, 99, 100]
+  tab.click("Undo")
+  expect open_lockers(tab) == staircase
+}
