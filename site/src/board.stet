@@ -22,6 +22,7 @@ pub view Board(play: session) {
     on.pointermove={if play.held is not none { play.drag(event.id, point_of(event)) }}
     on.pointerup={play.let_go(event.id)}
     on.pointercancel={play.lose_pointer(event.id)}
+    on.lostpointercapture={play.lose_pointer(event.id)}
     on.contextmenu={if play.held is not none { event.prevent_default() }}
   >
     for index in @stack {

@@ -13,40 +13,43 @@ pub fn Dab.over(self, picture: Picture) -> Picture {
 }
 
 // A stroke opens doors if it began on a shut one, and otherwise shuts them.
-data Stroke { pointer: Int, at: Point, dab: Dab }
+data Stroke { pointer: Int, opens: Bool, at: Point }
 
 // A fast pointer skips doors between two events, so this walks the line that joins them.
-fn Stroke.extend_to(edit self, to: Point) {
+fn Stroke.extend_to(edit self, to: Point) -> Dab {
+  var doors = List<Door>()
   steps = 4 * side
   for step in 1..=steps {
     share = F64(step) / F64(steps)
     point = Point { x: @at.x + (to.x - @at.x) * share, y: @at.y + (to.y - @at.y) * share }
-    if point.square().door() is some(door) and not @dab.doors.has(door) { @dab.doors.push(door) }
+    if point.square().door() is some(door) and not doors.has(door) { doors.push(door) }
   }
 
   @at = to
+  Dab { doors, opens: @opens }
 }
 
-pub view Easel(picture: Picture, on.draw: Dab, children: view()) {
+// A stroke is reported as it's drawn, so none of it depends on hearing the release.
+pub view Easel(picture: Picture, on.begin, on.draw: Dab, children: view()) {
   var stroke: Stroke? = none
   var cursor = Square { column: 0, row: 0 }
 
   fn begin(event: PointerEvent) {
     if event.button != 0 or (@stroke is some(other) and other.pointer != event.id) { return }
     at = point_of(event)
-    dab = Dab { doors: [], opens: not picture.has_square(at.square()) }
-    @stroke = Stroke { pointer: event.id, at, dab }
+    @stroke = Stroke { pointer: event.id, opens: not picture.has_square(at.square()), at }
+    on.begin()
     extend(event)
   }
 
   fn extend(event: PointerEvent) {
     if edit @stroke is some(stroke) and stroke.pointer == event.id {
-      stroke.extend_to(point_of(event))
+      on.draw(stroke.extend_to(point_of(event)))
     }
   }
 
   fn finish(event: PointerEvent) {
-    if @stroke?.pointer == event.id and @stroke.take() is some(ended) { on.draw(ended.dab) }
+    if @stroke?.pointer == event.id { @stroke = none }
   }
 
   fn move_cursor(across: Int, down: Int) {
@@ -56,11 +59,12 @@ pub view Easel(picture: Picture, on.draw: Dab, children: view()) {
 
   fn flip_at_cursor() {
     door = @cursor.door() else panic("the cursor stays on the wall")
+    on.begin()
     on.draw(Dab { doors: [door], opens: not picture.has(door) })
   }
 
   <Lockers
-    open={if @stroke is some(stroke) { stroke.dab.over(picture) } else { picture }}
+    open={picture}
     class="easel"
     tabindex="0"
     aria-description="The arrow keys pick a door, and Space flips it."
@@ -68,6 +72,7 @@ pub view Easel(picture: Picture, on.draw: Dab, children: view()) {
     on.pointermove={extend(event)}
     on.pointerup={finish(event)}
     on.pointercancel={finish(event)}
+    on.lostpointercapture={finish(event)}
     on.keydown.left.prevent={move_cursor(-1, 0)}
     on.keydown.right.prevent={move_cursor(1, 0)}
     on.keydown.up.prevent={move_cursor(0, -1)}

@@ -44,9 +44,13 @@ pub view Workshop() {
     @project.value != shown
   }
 
-  fn draw(dab: Dab) {
+  fn begin_stroke() {
     _ = catch_up()
     @history.record(@picture)
+  }
+
+  fn draw(dab: Dab) {
+    _ = catch_up()
     show(dab.over(@picture))
   }
 
@@ -108,7 +112,7 @@ pub view Workshop() {
       </form>
     }
     view wall() {
-      <Easel picture={@picture} on.draw={draw(value)}>
+      <Easel picture={@picture} on.begin={begin_stroke()} on.draw={draw(value)}>
         if @solution is some(solution) {
           for index, stencil in solution key index {
             <LaidStencil stencil={stencil} student={student_at(index)}/>
