@@ -184,3 +184,13 @@ test "what a stroke has drawn stays, and is one step to undo, however the stroke
   tab.click("Undo")
   expect open_lockers(tab) == staircase
 }
+
+test "Enter in the title keeps the cut" {
+  tab = with_a_staircase()
+  cut_in_two(tab)
+  link = tab.attribute("Play it", "href") else ""
+  tab.type("Title", "Stairs")
+  tab.press("enter")
+  wait(1s)
+  expect tab.attribute("Play it", "href") == link + "Stairs"
+}
