@@ -194,3 +194,21 @@ test "Enter in the title keeps the cut" {
   wait(1s)
   expect tab.attribute("Play it", "href") == link + "Stairs"
 }
+
+test "no key in a field or on the easel replaces a cut, though its button does" {
+  tab = with_a_staircase()
+  cut_in_two(tab)
+  chosen = saved_project(tab).last_cut
+  for target in ["Title", "Stencils", surface] {
+    for key in ["enter", "space", "space", "escape", "right", "left", "backspace"] {
+      tab.press_in(target, key)
+    }
+
+    wait(1s)
+    expect saved_project(tab).last_cut == chosen
+  }
+
+  tab.press_in("Cut it another way", "enter")
+  wait(1s)
+  expect saved_project(tab).last_cut != chosen and tab.is_visible("Play it")
+}
