@@ -1,5 +1,5 @@
-form { display: grid; gap: 0.9rem; }
-form button { justify-self: stretch; }
+.settings { display: grid; gap: 0.9rem; }
+.settings button { justify-self: stretch; }
 h1, h2 { font-size: 1.4rem; }
 ol { margin: 0; padding-left: 1.2rem; }
 .row button { background: var(--paper); }
@@ -16,7 +16,7 @@ ol { margin: 0; padding-left: 1.2rem; }
 .swatches { display: grid; grid-template-columns: repeat(auto-fill, minmax(4rem, 1fr)); gap: 0.7rem; }
 
 @media (max-width: 51rem) {
-  form { grid-template-columns: 1fr 1fr; gap: 0.4rem 0.8rem; }
-  form :is(h1, button) { grid-column: span 2; }
+  .settings { grid-template-columns: 1fr 1fr; gap: 0.4rem 0.8rem; }
+  .settings :is(h1, button) { grid-column: span 2; }
   h1, h2 { font-size: 1.1rem; }
 }

@@ -79,7 +79,8 @@ pub view Workshop() {
 
   <Corridor>
     view poster() {
-      <form on.submit={cut_picture()}>
+      // This isn't a form, where Enter in the title would replace the cut.
+      <div class="settings">
         <h1>"Make a puzzle"</h1>
         <label>
           "Title"
@@ -105,11 +106,12 @@ pub view Workshop() {
           class.primary={@solution is none}
           disabled={@doors_lacking > 0}
           aria-busy={cut_picture.running}
+          on.click={cut_picture()}
         >
           <Icon name={icons.scissors}/>
           if @solution is none { "Cut into stencils" } else { "Cut it another way" }
         </button>
-      </form>
+      </div>
     }
     view wall() {
       <Easel picture={@picture} on.begin={begin_stroke()} on.draw={draw(value)}>
