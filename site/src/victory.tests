@@ -1,5 +1,5 @@
 import test_tabs { BrowserTab, becomes_true, css, open_blank_tab, open_tab, wait }
-import ./player { eye, eye_keys, open_lockers, press_keys }
+import ./player { eye, eye_keys, open_lockers, press_keys, take_hints }
 
 with test_tabs
 
@@ -71,4 +71,17 @@ test "the run shows the player's own arrangement" {
   press_keys(tab, "r up up up up n r up up up up left")
   wait_for(tab, "Ben runs past.")
   expect open_lockers(tab) == [2, 3, 4]
+}
+
+fn shows_whole_wall(tab: BrowserTab, height: Int) -> Bool {
+  wall = tab.bounding_box(css("#wall"))
+  wall.y.round() >= 0.0 and (wall.y + wall.height).round() <= F64(height)
+}
+
+test "the run is in view on a phone that's held sideways" {
+  tab = open_tab("/")
+  tab.resize(667, 375)
+  press_keys(tab, eye_keys)
+  wait(500ms)
+  expect shows_whole_wall(tab, 375)
 }
