@@ -85,3 +85,17 @@ test "the run is in view on a phone that's held sideways" {
   wait(500ms)
   expect shows_whole_wall(tab, 375)
 }
+
+test "on any screen, a win and each new run bring the whole wall into view" {
+  (width, height) = each((320, 568), (375, 553), (667, 375), (844, 390), (1280, 650))
+  tab = open_blank_tab()
+  tab.set_reduced_motion(true)
+  tab.resize(width, height)
+  tab.visit("/puzzles/24")
+  take_hints(tab, 8)
+  expect shows_whole_wall(tab, height)
+
+  tab.scroll_by(css("#wall"), 0.0, 1000.0)
+  tab.click("Run in a new order")
+  expect shows_whole_wall(tab, height)
+}
