@@ -8,7 +8,15 @@
 
 svg { display: block; width: 100%; }
 
-#wall { overflow: visible; touch-action: none; user-select: none; -webkit-user-select: none; }
+#wall {
+  overflow: visible;
+  touch-action: none;
+  user-select: none;
+  -webkit-user-select: none;
+
+  /* Scrolling to the wall also shows the students who run in front of it. */
+  scroll-margin: 0.5rem 0 calc(var(--wall-size) / 4.5);
+}
 
 .inside { opacity: 0; transition: opacity 0.2s, fill 0.5s var(--wave); }
 .open .inside { opacity: 1; }

@@ -31,6 +31,9 @@ pub view Victory(stencils: [Stencil], paints: [Paint?], goal: view(), children: 
   live is_over = @stage is :over
   live open = doors_at(@stage, @line.map(runner => runner.stencil))
 
+  // On a short screen, the button that takes the focus has scrolled the wall away.
+  task show_wall { Window.scroll_into_view("wall") }
+
   task keep_time {
     run while not @is_over
 
@@ -54,6 +57,7 @@ pub view Victory(stencils: [Stencil], paints: [Paint?], goal: view(), children: 
   fn run_again() {
     @line = reordered(@line, Random.below(1_000_000))
     @stage = :admiring
+    Window.scroll_into_view("wall")
   }
 
   <Corridor>
