@@ -110,3 +110,9 @@ test "random use never breaks the page" {
   set_time_limit(120s)
   open_tab(each("/puzzles/4", "/make")).run_random_steps(40)
 }
+
+test "a tablet that's held upright shows the stencils large enough to make out" {
+  tab = open_tab("/puzzles/24")
+  tab.resize(820, 1180)
+  expect tab.bounding_box(css(".holder[aria-current] .swatch")).width >= 40.0
+}
