@@ -116,3 +116,14 @@ test "a tablet that's held upright shows the stencils large enough to make out" 
   tab.resize(820, 1180)
   expect tab.bounding_box(css(".holder[aria-current] .swatch")).width >= 40.0
 }
+
+// The widths lie on each side of every change of layout.
+test "at any size of window, each stencil is large enough to make out" {
+  tab = open_tab(each("/puzzles/19", "/puzzles/24"))
+  for width in [320, 600, 816, 817, 900, 992, 993, 1400] {
+    for height in [360, 632, 633, 1180] {
+      tab.resize(width, height)
+      expect tab.bounding_boxes(css(".holder .swatch")).all(box => box.width >= 40.0)
+    }
+  }
+}
