@@ -21,9 +21,14 @@
 .shape { width: min(100%, var(--wall-size) / var(--rows) - 3.9rem); transition: opacity 0.2s; }
 .away .shape { opacity: 0.25; }
 
+/* Beside a small wall, a card has room for the name or the stencil, but not both. */
+@media (max-width: 62rem), (max-height: 39.5rem) {
+  .owner { display: none; }
+  .shape { width: min(100%, var(--wall-size) / var(--rows) - 1.9rem); }
+}
+
 @media (max-width: 51rem) {
   .tray { display: flex; flex-wrap: wrap; justify-content: center; gap: 0.5rem; }
   .holder { width: min(25% - 0.4rem, 6rem); padding: 0.25rem; }
-  .owner { display: none; }
   .shape { width: min(100%, 3.4rem); }
 }
