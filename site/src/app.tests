@@ -127,3 +127,10 @@ test "at any size of window, each stencil is large enough to make out" {
     }
   }
 }
+
+test "the keys work after a click on the game's name, on the first screen" {
+  tab = open_tab("/")
+  tab.click("Open, Shut, Open")
+  tab.press("up")
+  expect open_lockers(tab).size == 44
+}
