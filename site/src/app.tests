@@ -1,5 +1,5 @@
 import test_tabs { css, open_tab }
-import ./player { dotted_lockers, eye, open_lockers, take_hints }
+import ./player { dotted_lockers, eye, open_lockers, press_keys, take_hints }
 
 with test_tabs
 
@@ -133,4 +133,18 @@ test "the keys work after a click on the game's name, on the first screen" {
   tab.click("Open, Shut, Open")
   tab.press("up")
   expect open_lockers(tab).size == 44
+}
+
+test "no click that stays on a puzzle takes its keys away" {
+  tab = open_tab("/")
+  press_keys(tab, "n n up up ctrl+z")
+  tools: List<Text> = ["Redo", "Undo", "Take off", "Hint", "Turn", "Clear", "Dot the wrong doors"]
+  scenery: List<Text> = [css("header"), css("#wall"), css(".poster")]
+  for target in tools + scenery + ["Ben's stencil", "Sound", "Open, Shut, Open"] {
+    tab.click(target)
+    chosen = tab.texts(css(".holder[aria-current]"))
+    tab.press("n")
+    expect tab.texts(css(".holder[aria-current]")) != chosen
+    press_keys(tab, "n n")
+  }
 }
