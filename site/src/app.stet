@@ -15,7 +15,8 @@ claim before hints.next_hint(_) { progress.save_hint called }
 
 view School(children: view()) {
   <div class="school">
-    <header>
+    // A click here leaves the focus where it was, so that the game still hears its keys.
+    <header on.mousedown.prevent={}>
       <a class="name" href="/">"Open, " <span>"Shut,"</span> " Open"</a>
       <nav>
         <a href="/puzzles" aria-label="Puzzles">
@@ -24,11 +25,9 @@ view School(children: view()) {
         <a href="/make" aria-label="Make one">
           <Icon name={icons.scissors}/><span>"Make one"</span>
         </a>
-        // A click here leaves the focus where it was, so that the game still hears its keys.
         <button
           aria-label="Sound"
           aria-pressed={preferences.has_sound}
-          on.mousedown.prevent={}
           on.click={preferences.toggle_sound()}
         >
           <Icon name={if preferences.has_sound { icons.volume_2 } else { icons.volume_x }}/>
