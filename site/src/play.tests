@@ -1,4 +1,4 @@
-import test_tabs { css, open_tab }
+import test_tabs { BrowserTab, css, open_tab }
 import ./player { dotted_lockers, eye, lockers, open_lockers, press_keys, standing_of }
 import ./samples { stencil_of }
 import ./stencil { Pose }
@@ -76,4 +76,17 @@ test "a finished picture with stencils left over says why it isn't a win" {
   var game = Game([stencil_of(["##"]), stencil_of(["#"]), stencil_of(["#"])])
   game.lay(0, Pose {})
   expect standing(game) == "That's the picture, but every stencil must be used."
+}
+
+// The browser tells whatever has the focus when its window is left, and again when it's back.
+fn look_away(tab: BrowserTab) {
+  for event in ["blur", "focus"] { tab.fire_event(css(":focus"), event) }
+}
+
+test "the stencil that N chose is still chosen after a look at another window" with test_tabs {
+  tab = open_tab("/")
+  tab.focus("Ben's stencil")
+  tab.press("n")
+  look_away(tab)
+  expect tab.texts(css(".holder[aria-current]")) == ["Cleo"]
 }
