@@ -90,3 +90,18 @@ test "the stencil that N chose is still chosen after a look at another window" w
   look_away(tab)
   expect tab.texts(css(".holder[aria-current]")) == ["Cleo"]
 }
+
+test "moving the focus to a stencil chooses it, and leaving the window never does" with test_tabs {
+  tab = open_tab("/")
+  for name in ["Ben", "Cleo", "Cleo", "Ada"] {
+    tab.focus("Turn")
+    tab.focus("{name}'s stencil")
+    expect tab.texts(css(".holder[aria-current]")) == [name]
+    for _ in 0..4 {
+      tab.press("n")
+      chosen = tab.texts(css(".holder[aria-current]"))
+      look_away(tab)
+      expect tab.texts(css(".holder[aria-current]")) == chosen
+    }
+  }
+}
