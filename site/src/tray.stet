@@ -8,6 +8,10 @@ import ./students { Portrait, student_at }
 pub view Tray(play: session) {
   live span = widest_span(play.game.solution)
 
+  // A window that's left blurs its focused button, and focuses it again on the player's return. That
+  // isn't a choice, and the sign of it is that the button keeps the focus all along.
+  var is_window_away = false
+
   // Enter and Space do what a tap does.
   fn activate(index: Size) {
     if index == play.chosen { play.turn() } else { play.choose(index) }
@@ -23,7 +27,11 @@ pub view Tray(play: session) {
         aria-label="{student.first_name}'s stencil"
         aria-description={whereabouts(piece)}
         aria-current={if index == play.chosen { "true" }}
-        on.focus={play.choose(index)}
+        on.focus={
+          if not @is_window_away { play.choose(index) }
+          @is_window_away = false
+        }
+        on.blur={@is_window_away = Window.find(".holder", "").any(((_, has_focus)) => has_focus)}
         on.click={if event.click_count == 0 { activate(index) }}
         on.pointerdown={
           if event.button == 0 { play.press_in_tray(event.id, index, point_of(event)) }
