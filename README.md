@@ -18,6 +18,20 @@ It's written in Stet, whose pages are experimental. It has only been tried in Ch
     stet prove
     stet release        # writes site/dist, for a host that serves index.html at every address
 
+## Open questions
+
+The brief doesn't settle these. Each says what the page does today.
+
+- **Should more of the workshop be recoverable?** Undo only covers the drawing. There's no Redo, a
+  cut is gone once another is made, and a cleared drawing is gone once the screen is left.
+- **Should a homemade puzzle show its mark?** It's saved, but no screen shows it, though How to play
+  promises a star.
+- **May a homemade stencil be in several parts?** A scattered drawing can get some, which move as
+  one. The other choice is to refuse such drawings.
+- **Is the browser's plain storage enough?** If two tabs save within a few milliseconds, one's
+  change can be lost, and a browser that's killed can lose its last minute of saves. Stet has safer
+  storage, but what players have saved would have to be moved to it.
+
 ## The rules
 
 1. A door is open exactly when an odd number of stencils cover it, whatever their order.
@@ -32,6 +46,10 @@ It's written in Stet, whose pages are experimental. It has only been tried in Ch
 6. Tabs that have the same puzzle open share one attempt, which the brief leaves open. A move in one
    shows in the others, where it ends any drag and empties Undo, and a hint in any of them counts. A
    win gives the others a fresh wall. If a tab has missed a move, its next press only catches it up.
+7. The workshop saves a stroke as it's drawn, and only its button makes a cut. Tabs share one
+   drawing. In one that has missed a change, a stroke adds to the newest drawing, and Clear, Undo and
+   Cut only catch it up.
+8. A drag that's interrupted, or whose release the browser never reports, changes nothing.
 
 ## What's proved
 
@@ -56,19 +74,17 @@ what the page draws, or that a handler passes these rules the right values.
 ## What's checked as it runs
 
 That a drawing's stencils make that drawing is checked on every cut, and again before the workshop
-offers a saved one. That the cutter finds some is only tested. It prefers stencils that are in one
-part, but a scattered drawing can get some that aren't.
+offers a saved one. That the cutter finds some is only tested.
 
 ## What's only tested
 
 That each of the 24 puzzles makes the picture beside it in site/src/puzzles.txt, and has an id of its
 own. So is all that the page draws and does: dragging, touch, keys, undo, saving, the yearbook, the
 workshop, and fitting on small screens. Rule 6 is tested by examples, and by random moves in two
-tabs. A browser has no lock on its storage, so if two tabs save within a few milliseconds, one's
-change can still be lost.
+tabs. A test can't lose a release or leave the window, so those tests fire the events that Chromium
+sends then.
 
-The sounds are neither proved nor tested, apart from the state of their switch. Nor is recovering
-from a press whose release the browser never reports.
+The sounds are neither proved nor tested, apart from the state of their switch.
 
 ## Stet's parts
 
