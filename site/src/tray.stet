@@ -8,8 +8,8 @@ import ./students { Portrait, student_at }
 pub view Tray(play: session) {
   live span = widest_span(play.game.solution)
 
-  // A window that's left blurs its focused button, and focuses it again on the player's return. That
-  // isn't a choice, and the sign of it is that the button keeps the focus all along.
+  // A window that's left blurs its focused button, and focuses it again on the player's return.
+  // That isn't a choice, and the sign of it is that the button keeps the focus all along.
   var is_window_away = false
 
   // Enter and Space do what a tap does.

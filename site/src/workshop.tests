@@ -212,3 +212,12 @@ test "no key in a field or on the easel replaces a cut, though its button does" 
   wait(1s)
   expect saved_project(tab).last_cut != chosen and tab.is_visible("Play it")
 }
+
+test "a drawing can be made, undone and cut while storage is full" {
+  tab = with_a_staircase()
+  tab.set_storage_full(true)
+  press_keys(tab, "space right space right space")
+  tab.click("Undo")
+  cut_in_two(tab)
+  expect open_lockers(tab) == staircase + [45, 46] and tab.is_visible("Play it")
+}
