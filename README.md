@@ -18,20 +18,6 @@ It's written in Stet, whose pages are experimental. It has only been tried in Ch
     stet prove
     stet release        # writes site/dist, for a host that serves index.html at every address
 
-## Open questions
-
-The brief doesn't settle these. Each says what the page does today.
-
-- **Should more of the workshop be recoverable?** Undo only covers the drawing. There's no Redo, a
-  cut is gone once another is made, and a cleared drawing is gone once the screen is left.
-- **Should a homemade puzzle show its mark?** It's saved, but no screen shows it, though How to play
-  promises a star.
-- **May a homemade stencil be in several parts?** A scattered drawing can get some, which move as
-  one. The other choice is to refuse such drawings.
-- **Is the browser's plain storage enough?** If two tabs save within a few milliseconds, one's
-  change can be lost, and a browser that's killed can lose its last minute of saves. Stet has safer
-  storage, but what players have saved would have to be moved to it.
-
 ## The rules
 
 1. A door is open exactly when an odd number of stencils cover it, whatever their order.
@@ -46,10 +32,33 @@ The brief doesn't settle these. Each says what the page does today.
 6. Tabs that have the same puzzle open share one attempt, which the brief leaves open. A move in one
    shows in the others, where it ends any drag and empties Undo, and a hint in any of them counts. A
    win gives the others a fresh wall. If a tab has missed a move, its next press only catches it up.
-7. The workshop saves a stroke as it's drawn, and only its button makes a cut. Tabs share one
-   drawing. In one that has missed a change, a stroke adds to the newest drawing, and Clear, Undo and
-   Cut only catch it up.
+7. The workshop saves a stroke as it's drawn, and only its button makes a cut. A cut is offered only
+   while it matches the drawing and the slider. Tabs share one drawing, and a change in one empties
+   the others' Undo and Redo. In one that has missed a change, a stroke adds to the newest drawing,
+   and Clear, Bring it back, Undo, Redo and Cut only catch it up. So no control replaces a drawing
+   or a cut that its tab hasn't shown.
 8. A drag that's interrupted, or whose release the browser never reports, changes nothing.
+9. In the workshop, a stroke, Clear, Bring it back and a cut that changes the stencils are each one
+   step to undo, and any new step empties Redo. The title and the slider aren't steps. Undo and then
+   Redo leave the same drawing and the same cut, and neither changes the title.
+10. Undoing a cut leaves the drawing alone, and brings back the cut that it replaced, if any, even
+    one that was made for an earlier drawing. A cut that comes back sets the slider to its number of
+    stencils. Undoing or redoing a stroke or Clear leaves the slider alone.
+11. Undo and Redo are forgotten on leaving the workshop, but the last drawing that was cleared is
+    kept, with any cut that was offered with it. While the easel is blank, Bring it back takes
+    Clear's place, and restores both. Undoing Clear doesn't change what's kept, and redoing it
+    counts as clearing that drawing again.
+12. A homemade stencil may be in several parts, which move as one.
+13. A poster carries the best mark earned on its puzzle, clear of the picture: a gold star for a win
+    without a hint, and a check for any other. The line under "Solved!" is about that attempt alone.
+14. No note plays while Sound is off, and moves and wins are heard while it's on.
+
+## Limits
+
+The page uses the browser's plain storage, which can lose a save in two ways.
+
+- If two tabs save within a few milliseconds, one's change can be lost.
+- A browser that's killed can lose its last minute of saves.
 
 ## What's proved
 
