@@ -1,36 +1,29 @@
 // The screen for drawing a picture and having it cut into a puzzle.
 import browser
 import icons { Icon }
-import json { Json }
 import storage
 import extra/undo
 import widgets/toasts
 import ./corridor { Corridor }
 import ./cutouts { LaidStencil, Swatch, widest_span }
-import ./cutter { StencilCount, cut, doors_per_stencil, most_stencils }
+import ./cutter { cut, doors_per_stencil, most_stencils }
 import ./difficulty { Outlines }
 import ./easel { Dab, Easel }
 import ./goal { Difficulty }
 import ./links
 import ./picture { Picture }
+import ./project { Project }
 import ./stencil { Stencil }
 import ./students { student_at }
-import ./wall { open_doors }
-
-// The picture and the last cut are kept as they're written in a link.
-data Project { title: Text = "", count: StencilCount = 3, picture: Text = "", last_cut: Text = "" }
-Project is Json
 
 pub view Workshop() {
   var history = undo.History<Picture>.new()
 
   live project = storage.slot("project", Project {}, on.outside_change: @history.clear())
-  live picture = links.decode_picture(@project.value.picture) else Picture.blank()
+  live picture = @project.value.drawing()
   live count = @project.value.count
   live doors_lacking = @count * doors_per_stencil - @picture.size()
-
-  // A cut is only offered while it matches what's on the screen.
-  live solution = matching(links.decode(@project.value.last_cut), @picture, @count)
+  live solution = @project.value.offered_cut()
 
   fn show(drawn: Picture) {
     @project.change(it => it.picture = links.encode_picture(drawn))
@@ -149,11 +142,6 @@ pub view Workshop() {
       </div>
     }
   </Corridor>
-}
-
-fn matching(take last_cut: List<Stencil>?, picture: Picture, count: Int) -> List<Stencil>? {
-  stencils = try last_cut
-  if stencils.size == count and open_doors(stencils) == picture { stencils } else { none }
 }
 
 view Steps() {

@@ -1,3 +1,4 @@
+import json
 import test_tabs { BrowserTab, css, open_tab, wait }
 import ./player { dotted_lockers, open_lockers, press_keys, standing_of, take_hints }
 
