@@ -23,3 +23,20 @@ pub fn Project.offered_cut(self) -> List<Stencil>? {
   stencils = try links.decode(@last_cut)
   if stencils.size == @count and open_doors(stencils) == @drawing() { stencils } else { none }
 }
+
+// The parts of a project that one step sets. It leaves the others alone.
+pub data Step { picture: Text? = none, cut: Text? = none }
+
+// Returns the step that takes this one back. A cut brings its own number of stencils.
+pub fn Project.apply(edit self, step: Step) -> Step {
+  var back = Step {}
+  if step.picture is some(picture) { back.picture = replace(edit @picture, picture) }
+  if step.cut is some(cut) {
+    back.cut = replace(edit @last_cut, cut)
+    if links.decode(cut) is some(stencils) and StencilCount.of(stencils.size) is some(count) {
+      @count = count
+    }
+  }
+
+  back
+}

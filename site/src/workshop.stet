@@ -12,12 +12,14 @@ import ./easel { Dab, Easel }
 import ./goal { Difficulty }
 import ./links
 import ./picture { Picture }
-import ./project { Project }
+import ./project { Project, Step }
 import ./stencil { Stencil }
 import ./students { student_at }
 
 pub view Workshop() {
-  var history = undo.History<Picture>.new()
+  // This takes back the latest step. The history has the steps on either side of it.
+  var way_back = Step {}
+  var history = undo.History<Step>.new()
 
   live project = storage.slot("project", Project {}, on.outside_change: @history.clear())
   live picture = @project.value.drawing()
@@ -25,39 +27,50 @@ pub view Workshop() {
   live doors_lacking = @count * doors_per_stencil - @picture.size()
   live solution = @project.value.offered_cut()
 
-  fn show(drawn: Picture) {
-    @project.change(it => it.picture = links.encode_picture(drawn))
-  }
-
-  // Takes in any save that this tab has missed, and returns whether there was one. Clear, Undo and
-  // a cut then do nothing, since they'd replace work that hasn't been seen.
+  // Takes in any save that this tab has missed, and returns whether there was one. The buttons
+  // then do nothing, since they'd replace work that hasn't been seen.
   fn catch_up() -> Bool {
     shown = copy @project.value
     @project.read_again()
     @project.value != shown
   }
 
+  fn take_step(step: Step) {
+    @history.record(@way_back)
+    @way_back = @project.change(it => it.apply(step))
+  }
+
+  // A stroke's step starts with the drawing as it is, and its dabs are added as they come.
   fn begin_stroke() {
     _ = catch_up()
-    @history.record(@picture)
+    take_step(Step { picture: @project.value.picture })
   }
 
   fn draw(dab: Dab) {
     _ = catch_up()
-    show(dab.over(@picture))
+
+    // If Undo was pressed in the middle of a stroke, the rest of it is a new step.
+    if @history.can_redo() { begin_stroke() }
+    drawn = links.encode_picture(dab.over(@picture))
+    @project.change(it => it.picture = drawn)
   }
 
   fn clear() {
     if catch_up() { return }
-    @history.record(@picture)
-    show(Picture.blank())
+    take_step(Step { picture: links.encode_picture(Picture.blank()) })
   }
 
-  fn undo_drawing() {
-    if catch_up() { return }
-    var earlier = copy @picture
-    @history.undo(edit earlier)
-    show(earlier)
+  fn undo_step() {
+    if catch_up() or not @history.can_undo() { return }
+    step = copy @way_back
+    @way_back = @project.change(it => it.apply(step))
+    @history.undo(edit @way_back)
+  }
+
+  fn redo_step() {
+    if catch_up() or not @history.redo(edit @way_back) { return }
+    step = copy @way_back
+    @way_back = @project.change(it => it.apply(step))
   }
 
   action cut_picture() {
@@ -67,7 +80,8 @@ pub view Workshop() {
     await sleep(50ms)
     if catch_up() { return }
     stencils = cut(@picture, @count, Random.below(1_000_000)) else return
-    @project.change(it => it.last_cut = links.encode(stencils))
+    code = links.encode(stencils)
+    if code != @project.value.last_cut { take_step(Step { cut: code }) }
   }
 
   <Corridor>
@@ -133,8 +147,11 @@ pub view Workshop() {
         }
       </p>
       <div class="row">
-        <button disabled={not @history.can_undo()} on.click={undo_drawing()}>
+        <button disabled={not @history.can_undo()} on.click={undo_step()}>
           <Icon name={icons.undo_2}/>"Undo"
+        </button>
+        <button disabled={not @history.can_redo()} on.click={redo_step()}>
+          <Icon name={icons.redo_2}/>"Redo"
         </button>
         <button disabled={@picture.is_blank()} on.click={clear()}>
           <Icon name={icons.eraser}/>"Clear"

@@ -1,6 +1,6 @@
 import json
 import test_tabs { BrowserTab, css, open_tab, wait }
-import ./player { dotted_lockers, open_lockers, press_keys, standing_of, take_hints }
+import ./player { dotted_lockers, lockers, open_lockers, press_keys, standing_of, take_hints }
 
 with test_tabs
 
@@ -108,10 +108,12 @@ fn saved_project(tab: BrowserTab) -> Project {
   json.decode<Project>(tab.stored(:local, "project") else "\{}")
 }
 
-type Use = key | stroke | stroke_under_way | undo | clear | cut | title | count
+type Use = key | stroke | stroke_under_way | undo | redo | clear | cut | title | count
 
 test "no control loses a door or a cut that its tab hasn't shown" {
   tab = with_a_staircase()
+  tab.press("space")
+  tab.click("Undo")
   tab.type("Stencils", "2")
   elsewhere = open_tab("/make", browser: "elsewhere")
   elsewhere.store(:local, "project", tab.stored(:local, "project"))
@@ -136,6 +138,7 @@ test "no control loses a door or a cut that its tab hasn't shown" {
       tab.pointer_up()
     }
     :undo => tab.click("Undo")
+    :redo => tab.click("Redo")
     :clear => tab.click("Clear")
     :cut => tab.click("Cut into stencils")
     :title => tab.type("Title", "Stairs")
@@ -221,4 +224,133 @@ test "a drawing can be made, undone and cut while storage is full" {
   tab.click("Undo")
   cut_in_two(tab)
   expect open_lockers(tab) == staircase + [45, 46] and tab.is_visible("Play it")
+}
+
+fn block() -> List<Int> { lockers(3, List.filled(4, "..######")) }
+
+// The block is drawn in four strokes, a row each, from the top.
+fn with_the_block() -> BrowserTab {
+  tab = open_tab("/make")
+  for y in [350.0, 450.0, 550.0, 650.0] {
+    tab.point_at(surface, 250.0, y)
+    tab.pointer_down()
+    tab.point_at(surface, 750.0, y)
+    tab.pointer_up()
+  }
+
+  tab
+}
+
+// The stencils that are on offer, as their link has them.
+fn offered(tab: BrowserTab) -> Text? {
+  if not tab.is_visible("Play it") { return none }
+  (try tab.attribute("Play it", "href")).cut('?').0
+}
+
+fn cut_into(tab: BrowserTab, count: Int) -> Text {
+  tab.type("Stencils", "{count}")
+  tab.click(css(".settings button"))
+  wait(1s)
+  offered(tab) else panic("no cut is offered")
+}
+
+test "each cut is a step to undo and to redo, and the title isn't" {
+  tab = with_the_block()
+  (first, second) = (cut_into(tab, 3), cut_into(tab, 3))
+  expect first != second and tab.is_disabled("Redo")
+  tab.type("Title", "Bench")
+  tab.click("Undo")
+  expect offered(tab) == first and open_lockers(tab) == block() and tab.value("Title") == "Bench"
+  tab.click("Undo")
+  expect offered(tab) is none and open_lockers(tab) == block()
+  tab.click("Undo")
+  expect open_lockers(tab) == block()[..18]
+  for _ in 0..3 { tab.click("Redo") }
+  expect offered(tab) == second and tab.is_disabled("Redo") and tab.value("Title") == "Bench"
+}
+
+test "a cut comes back with its own number of stencils, and a new step empties Redo" {
+  tab = with_the_block()
+  (three, five) = (cut_into(tab, 3), cut_into(tab, 5))
+  tab.click("Undo")
+  expect tab.value("Stencils") == "3" and offered(tab) == three
+  tab.click("Redo")
+  expect tab.value("Stencils") == "5" and offered(tab) == five
+  tab.click("Undo")
+  tab.press_in(surface, "space")
+  expect open_lockers(tab) == [1] + block() and tab.is_disabled("Redo") and offered(tab) is none
+  tab.click("Undo")
+  expect offered(tab) == three
+}
+
+test "undoing a cut brings back one that was made for an earlier drawing" {
+  tab = with_a_staircase()
+  earlier = cut_into(tab, 2)
+  tab.press_in(surface, "space")
+  _ = cut_into(tab, 3)
+  tab.click("Undo")
+  expect open_lockers(tab) == staircase + [45] and tab.value("Stencils") == "2"
+  expect offered(tab) is none
+  tab.click("Undo")
+  expect offered(tab) == earlier
+}
+
+test "the slider and the title keep Redo, and only a cut's step moves the slider" {
+  tab = with_a_staircase()
+  first = cut_into(tab, 2)
+  tab.click("Clear")
+  tab.type("Stencils", "5")
+  for button in ["Undo", "Undo", "Undo", "Redo"] {
+    tab.click(button)
+    tab.type("Title", button)
+    expect tab.value("Stencils") == "5"
+  }
+
+  tab.type("Stencils", "4")
+  tab.click("Redo")
+  expect tab.value("Stencils") == "2" and offered(tab) == first
+}
+
+test "a cut that finds the same stencils isn't a step" {
+  // These two bars are far apart, so there are few good ways to cut them.
+  bars = Project { picture: "7{"0".repeat(23)}e" }
+  tab = open_tab("/make")
+  tab.store(:local, "project", json.encode(bars))
+  var changes = List<Text>()
+  for _ in 0..6 {
+    link = cut_into(tab, 2)
+    if link != changes.last() { changes.push(link) }
+  }
+
+  expect changes.size < 6
+  for link in reverse changes {
+    expect offered(tab) == link
+    tab.click("Undo")
+  }
+
+  expect offered(tab) is none and tab.is_disabled("Undo")
+}
+
+test "the rest of a stroke is a new step, if Undo is pressed in the middle of it" {
+  tab = with_a_staircase()
+  tab.point_at(surface, 750.0, 950.0)
+  tab.pointer_down()
+  tab.point_at(surface, 850.0, 950.0)
+  tab.press_in("Undo", "enter")
+  tab.point_at(surface, 950.0, 950.0)
+  tab.pointer_up()
+  expect open_lockers(tab) == staircase + [99, 100] and tab.is_disabled("Redo")
+  tab.click("Undo")
+  expect open_lockers(tab) == staircase
+}
+
+test "another tab's change empties Undo and Redo, however it comes to light" {
+  tab = with_a_staircase()
+  tab.click("Undo")
+  expect tab.is_enabled("Undo") and tab.is_enabled("Redo")
+  field = each("", "Title", "Stencils")
+  changed = Project { ..saved_project(tab), title: "Theirs" }
+  tab.store(:local, "project", json.encode(changed), is_heard: field.is_empty())
+  if not field.is_empty() { tab.type(field, "4") }
+  expect tab.is_disabled("Undo") and tab.is_disabled("Redo")
 }
