@@ -47,7 +47,7 @@ It's written in Stet, whose pages are experimental. It has only been tried in Ch
 11. Undo and Redo are forgotten on leaving the workshop, but the last drawing that was cleared is
     kept, with any cut that was offered with it. While the easel is blank, Bring it back takes
     Clear's place, and restores both. Undoing Clear doesn't change what's kept, and redoing it
-    counts as clearing that drawing again.
+    keeps that drawing again.
 12. A homemade stencil may be in several parts, which move as one.
 13. A poster carries the best mark earned on its puzzle, clear of the picture: a gold star for a win
     without a hint, and a check for any other. The line under "Solved!" is about that attempt alone.

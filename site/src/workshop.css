@@ -4,6 +4,9 @@ h1, h2 { font-size: 1.4rem; }
 ol { margin: 0; padding-left: 1.2rem; }
 .row button { background: var(--paper); }
 
+/* There's room for either label, so that Undo and Redo don't move under the pointer. */
+.clearing { min-width: 10.5em; }
+
 .result {
   display: grid;
   gap: 0.6rem;
@@ -19,4 +22,10 @@ ol { margin: 0; padding-left: 1.2rem; }
   .settings { grid-template-columns: 1fr 1fr; gap: 0.4rem 0.8rem; }
   .settings :is(h1, button) { grid-column: span 2; }
   h1, h2 { font-size: 1.1rem; }
+}
+
+@media (max-width: 25rem) {
+  .row { --gap: 0.25rem; }
+  .row button { padding-inline: 0.5rem; }
+  .clearing { min-width: 9.5em; }
 }

@@ -11,7 +11,6 @@ import ./difficulty { Outlines }
 import ./easel { Dab, Easel }
 import ./goal { Difficulty }
 import ./links
-import ./picture { Picture }
 import ./project { Project, Step }
 import ./stencil { Stencil }
 import ./students { student_at }
@@ -26,6 +25,7 @@ pub view Workshop() {
   live count = @project.value.count
   live doors_lacking = @count * doors_per_stencil - @picture.size()
   live solution = @project.value.offered_cut()
+  live can_bring_back = @project.value.step_to_bring_back() is not none
 
   // Takes in any save that this tab has missed, and returns whether there was one. The buttons
   // then do nothing, since they'd replace work that hasn't been seen.
@@ -57,13 +57,18 @@ pub view Workshop() {
 
   fn clear() {
     if catch_up() { return }
-    take_step(Step { picture: links.encode_picture(Picture.blank()) })
+    take_step(@project.value.step_to_clear())
+  }
+
+  fn bring_back() {
+    if catch_up() { return }
+    if @project.value.step_to_bring_back() is some(step) { take_step(step) }
   }
 
   fn undo_step() {
     if catch_up() or not @history.can_undo() { return }
     step = copy @way_back
-    @way_back = @project.change(it => it.apply(step))
+    @way_back = @project.change(it => it.undo(step))
     @history.undo(edit @way_back)
   }
 
@@ -153,8 +158,17 @@ pub view Workshop() {
         <button disabled={not @history.can_redo()} on.click={redo_step()}>
           <Icon name={icons.redo_2}/>"Redo"
         </button>
-        <button disabled={@picture.is_blank()} on.click={clear()}>
-          <Icon name={icons.eraser}/>"Clear"
+        // These two share a button, so that it keeps the focus.
+        <button
+          class="clearing"
+          disabled={@picture.is_blank() and not @can_bring_back}
+          on.click={if @can_bring_back { bring_back() } else { clear() }}
+        >
+          if @can_bring_back {
+            <Icon name={icons.archive_restore}/> "Bring it back"
+          } else {
+            <Icon name={icons.eraser}/> "Clear"
+          }
         </button>
       </div>
     }

@@ -354,3 +354,110 @@ test "another tab's change empties Undo and Redo, however it comes to light" {
   if not field.is_empty() { tab.type(field, "4") }
   expect tab.is_disabled("Undo") and tab.is_disabled("Redo")
 }
+
+test "a cleared drawing comes back with its cut, even after a reload" {
+  tab = with_the_block()
+  link = cut_into(tab, 3)
+  tab.click("Clear")
+  tab.type("Stencils", "5")
+  tab.click("Puzzles")
+  tab.reload()
+  tab.click("Make one")
+  expect not tab.is_visible("Clear")
+  tab.click("Bring it back")
+  expect open_lockers(tab) == block() and tab.value("Stencils") == "3" and offered(tab) == link
+  expect tab.is_enabled("Clear") and not tab.is_visible("Bring it back")
+  tab.click("Undo")
+  expect open_lockers(tab) == [] and tab.is_enabled("Bring it back") and tab.is_disabled("Undo")
+  tab.type("Stencils", "5")
+  tab.click("Redo")
+  expect open_lockers(tab) == block() and offered(tab) == link
+
+  stranger = open_tab("/make", browser: "stranger")
+  expect not stranger.is_visible("Bring it back") and stranger.is_disabled("Clear")
+}
+
+test "Bring it back only catches up a tab that missed a change" {
+  tab = with_the_block()
+  tab.click("Clear")
+  second = open_tab("/make", browser: "elsewhere")
+  second.store(:local, "project", tab.stored(:local, "project"))
+  second.focus(surface)
+  press_keys(second, "right down ".repeat(9) + "space")
+  tab.store(:local, "project", second.stored(:local, "project"), is_heard: false)
+  tab.click("Bring it back")
+  expect open_lockers(tab) == [100] and saved_project(tab) == saved_project(second)
+}
+
+test "Bring it back leaves out a cut that wasn't offered" {
+  tab = with_a_staircase()
+  _ = cut_into(tab, 2)
+  tab.type("Stencils", "4")
+  tab.click("Clear")
+  tab.click("Bring it back")
+  expect open_lockers(tab) == staircase and tab.value("Stencils") == "4" and offered(tab) is none
+}
+
+test "a cleared cut outlasts a later one, which Undo then gives back" {
+  tab = with_a_staircase()
+  first = cut_into(tab, 2)
+  tab.click("Clear")
+
+  // The same stroke opens the top row, and then shuts it.
+  var later = ""
+  for opens in [true, false] {
+    tab.point_at(surface, 50.0, 50.0)
+    tab.pointer_down()
+    tab.point_at(surface, 950.0, 50.0)
+    tab.pointer_up()
+    if opens { later = cut_into(tab, 3) }
+  }
+
+  tab.click("Bring it back")
+  expect open_lockers(tab) == staircase and offered(tab) == first
+  for _ in 0..2 { tab.click("Undo") }
+  expect offered(tab) == later
+}
+
+test "the last drawing that was cleared is kept through Undo, and Redo clears one again" {
+  tab = with_a_staircase()
+  tab.click("Clear")
+  tab.press_in(surface, "space")
+  tab.click("Clear")
+  for _ in 0..2 { tab.click("Undo") }
+  redoes = each(false, true)
+  if redoes {
+    tab.click("Undo")
+    tab.click("Redo")
+  }
+
+  tab.reload()
+  tab.click("Bring it back")
+  expect open_lockers(tab) == if redoes { staircase } else { [45] }
+}
+
+test "a project that was saved before Bring it back still opens" {
+  // Bars over lockers 1 to 3 and 2 to 4 leave 1 and 4 open.
+  rest = "0".repeat(24)
+  (picture, code) = ("9{rest}", "2-7{rest}-e{rest}")
+  tab = open_tab("/make")
+  tab.store(
+    :local,
+    "project",
+    `{"title":"Old","count":2,"picture":"` + picture + `","last_cut":"` + code + `"}`,
+  )
+  tab.reload()
+  expect tab.value("Title") == "Old" and offered(tab) == "/shared/{code}"
+}
+
+test "the buttons fit in one row on a small phone, and stay put when Clear gives way" {
+  tab = with_a_staircase()
+  width = each(320, 401, 1280)
+  tab.resize(width, 640)
+  buttons = css(".floor button")
+  before = tab.bounding_boxes(buttons)
+  tab.click("Clear")
+  expect tab.is_focused("Bring it back") and tab.bounding_boxes(buttons) == before
+  expect before.all(box => box.y == before[0].y and 0.0 <= box.x <= F64(width) - box.width)
+  expect not tab.overflows_horizontally(css("html, main, .floor button"))
+}
