@@ -27,19 +27,6 @@ h2 small { margin-left: 0.4rem; }
 .tally { color: var(--foreground); font-weight: 600; }
 .unsolved :global(.lit) { fill: #6fa3b4; }
 
-.sticker {
-  position: absolute;
-  inset: -0.45rem -0.45rem auto auto;
-  display: grid;
-  padding: 0.45rem;
-  border-radius: 50%;
-  background: #78dd6b;
-  box-shadow: var(--lift);
-  color: var(--frame);
-}
-
-.unaided .sticker { background: var(--glow); }
-
 @media (max-width: 50rem) {
   .photos { grid-template-columns: repeat(3, minmax(0, 1fr)); gap: 0.6rem; }
   .photo, .photo small { font-size: 0.75rem; }

@@ -1,9 +1,9 @@
 // The list of puzzles, by grade.
-import icons { Icon }
 import ./difficulty { Grade }
 import ./lockers { Thumbnail }
 import ./progress { record_of }
 import ./puzzles { Puzzle, yearbook }
+import ./sticker { Sticker }
 import ./wall { open_doors }
 
 pub view Gallery() {
@@ -47,14 +47,6 @@ view Photo(number: Int, puzzle: Puzzle) {
     />
     <strong>{puzzle.title}</strong>
     <small>"{puzzle.solution.size} stencils · {puzzle.outlines().percent_cancelled()}%"</small>
-    match @mark {
-      :unsolved => {}
-      :with_hints => <span class="sticker" role="img" aria-label="Solved with hints">
-        <Icon name={icons.check}/>
-      </span>
-      :unaided => <span class="sticker" role="img" aria-label="Solved without a hint">
-        <Icon name={icons.star}/>
-      </span>
-    }
+    <Sticker mark={@mark}/>
   </a>
 }

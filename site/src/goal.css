@@ -1,6 +1,7 @@
 .goal { display: grid; gap: 0.8rem; }
 
-hgroup { display: grid; gap: 0.1rem; }
+/* The padding keeps the words out from under the sticker. */
+hgroup { display: grid; gap: 0.1rem; padding-right: 1rem; }
 hgroup p { margin: 0; font-size: 0.72rem; font-weight: 600; letter-spacing: 0.08em; text-transform: uppercase; }
 h1 { font-size: 1.4rem; overflow-wrap: anywhere; }
 

@@ -1,7 +1,9 @@
 // What the poster says about a puzzle.
 import ./difficulty { Outlines }
 import ./lockers { Thumbnail }
+import ./progress { record_of }
 import ./puzzles { Puzzle }
+import ./sticker { Sticker }
 import ./wall { open_doors }
 
 pub view Goal(puzzle: Puzzle, caption: Str) {
@@ -11,6 +13,7 @@ pub view Goal(puzzle: Puzzle, caption: Str) {
       <Thumbnail picture={open_doors(puzzle.solution)} label="The picture to make"/>
     </div>
     <Difficulty outlines={puzzle.outlines()}/>
+    <Sticker mark={record_of(puzzle).mark}/>
   </div>
 }
 

@@ -37,3 +37,7 @@ pub const eye_keys = "r up left left n up right down n up right right down down"
 pub fn take_hints(tab: BrowserTab, count: Int) {
   for _ in 0..count { tab.click("Hint") }
 }
+
+// A homemade puzzle, which these keys win, and so do two hints.
+pub const block_link = "/shared/2-00000c1070c10000000000000-00000000e1870000000000000"
+pub const block_keys = "up n up r right right"

@@ -1,0 +1,82 @@
+import test_tabs { BrowserTab, css, open_blank_tab, open_tab }
+import ./player { block_keys, block_link, eye_keys, press_keys, take_hints }
+
+with test_tabs
+
+const poster_mark = css(".poster .sticker")
+const check = "Solved with hints"
+const star = "Solved without a hint"
+
+fn mark_on(tab: BrowserTab) -> Text? {
+  if tab.count(poster_mark) == 0 { none } else { tab.attribute(poster_mark, "aria-label") }
+}
+
+test "a homemade puzzle's poster has the best mark so far" {
+  tab = open_tab(block_link)
+  expect mark_on(tab) is none
+  take_hints(tab, 2)
+  expect mark_on(tab) == check and tab.count(css(".gold")) == 0
+  tab.click("Play again")
+  expect mark_on(tab) == check
+  press_keys(tab, block_keys)
+  expect mark_on(tab) == star and tab.count(css(".gold")) == 1
+
+  tab.click("Play again")
+  take_hints(tab, 2)
+  expect mark_on(tab) == star
+  tab.visit("{block_link}?title=Another")
+  expect mark_on(tab) == star
+  tab.click("Puzzles")
+  expect tab.texts(css(".tally")) == ["0 of 24 solved, 0 without a hint"]
+}
+
+test "a hint that was undone before a reload leaves a check, on that puzzle alone" {
+  tab = open_tab("/puzzles/1")
+  take_hints(tab, 1)
+  tab.click("Undo")
+  tab.reload()
+  expect mark_on(tab) is none
+  press_keys(tab, eye_keys)
+  expect mark_on(tab) == check
+  expect open_tab("/puzzles").name_of(css(".photo[href='/puzzles/1'] .sticker")) == check
+  tab.click("Next puzzle")
+  expect tab.is_visible("Puzzle 2 of 24") and mark_on(tab) is none
+}
+
+test "a win in one tab puts its mark on the other's poster" {
+  (first, second) = (open_tab(block_link), open_tab(block_link))
+  press_keys(first, block_keys)
+  expect mark_on(second) == star
+}
+
+fn with_saved_marks() -> BrowserTab {
+  code = block_link.strip_prefix("/shared/") else panic("it's a shared link")
+  tab = open_blank_tab()
+  tab.store(
+    :local,
+    "progress",
+    `{"records":{"Hall Monitor":{"mark":"with_hints"},"` + code + `":{"mark":"unaided"}}}`,
+  )
+  tab
+}
+
+test "marks that were already saved show on their posters" {
+  tab = with_saved_marks()
+  tab.visit("/puzzles/1")
+  expect mark_on(tab) == check
+  tab.visit(block_link)
+  expect mark_on(tab) == star
+}
+
+test "at any size of window, the mark is in view and clear of the picture" {
+  tab = with_saved_marks()
+  tab.visit(each("/puzzles/1", block_link, "{block_link}?title={"W".repeat(40)}"))
+  for (width, height) in [(320, 568), (667, 375), (816, 1180), (817, 1180), (1920, 1080)] {
+    tab.resize(width, height)
+    box = tab.bounding_box(poster_mark)
+    expect not box.overlaps(tab.bounding_box(css(".target")))
+    expect not box.overlaps(tab.bounding_box(css("h1")))
+    expect not box.overlaps(tab.bounding_box(css("header")))
+    expect box.x + box.width <= F64(width)
+  }
+}
