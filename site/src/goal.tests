@@ -1,5 +1,5 @@
 import test_tabs { BrowserTab, css, open_blank_tab, open_tab }
-import ./player { block_keys, block_link, eye_keys, press_keys, take_hints }
+import ./player { attempt_of, block_keys, block_link, eye_keys, press_keys, take_hints }
 
 with test_tabs
 
@@ -11,19 +11,20 @@ fn mark_on(tab: BrowserTab) -> Text? {
   if tab.count(poster_mark) == 0 { none } else { tab.attribute(poster_mark, "aria-label") }
 }
 
-test "a homemade puzzle's poster has the best mark so far" {
+test "a homemade puzzle's poster has the best mark so far, and each win tells of its own attempt" {
   tab = open_tab(block_link)
   expect mark_on(tab) is none
   take_hints(tab, 2)
-  expect mark_on(tab) == check and tab.count(css(".gold")) == 0
+  expect mark_on(tab) == check and tab.count(css(".gold")) == 0 and attempt_of(tab) == "With hints"
   tab.click("Play again")
   expect mark_on(tab) == check
   press_keys(tab, block_keys)
   expect mark_on(tab) == star and tab.count(css(".gold")) == 1
+  expect attempt_of(tab) == "Without a hint"
 
   tab.click("Play again")
   take_hints(tab, 2)
-  expect mark_on(tab) == star
+  expect mark_on(tab) == star and attempt_of(tab) == "With hints"
   tab.visit("{block_link}?title=Another")
   expect mark_on(tab) == star
   tab.click("Puzzles")
@@ -37,7 +38,7 @@ test "a hint that was undone before a reload leaves a check, on that puzzle alon
   tab.reload()
   expect mark_on(tab) is none
   press_keys(tab, eye_keys)
-  expect mark_on(tab) == check
+  expect mark_on(tab) == check and attempt_of(tab) == "With hints"
   expect open_tab("/puzzles").name_of(css(".photo[href='/puzzles/1'] .sticker")) == check
   tab.click("Next puzzle")
   expect tab.is_visible("Puzzle 2 of 24") and mark_on(tab) is none
@@ -47,6 +48,10 @@ test "a win in one tab puts its mark on the other's poster" {
   (first, second) = (open_tab(block_link), open_tab(block_link))
   press_keys(first, block_keys)
   expect mark_on(second) == star
+
+  // The next attempt's hint doesn't change what the first tab says of its win.
+  take_hints(second, 1)
+  expect attempt_of(first) == "Without a hint"
 }
 
 fn with_saved_marks() -> BrowserTab {

@@ -17,7 +17,7 @@ pub view Play(puzzle: Puzzle, caption: Str, tip: Str = "", children: view()) {
   live play = session(puzzle)
 
   if @play.is_won {
-    <Victory stencils={@play.game.laid()} paints={puzzle.paints}>
+    <Victory stencils={@play.game.laid()} paints={puzzle.paints} took_hint={@play.took_hint}>
       view goal() { <Goal puzzle={puzzle} caption={caption}/> }
       <button on.click={@play.play_again()}>"Play again"</button>
       children()

@@ -27,6 +27,9 @@ pub fn eye() -> List<Int> {
 
 pub fn standing_of(tab: BrowserTab) -> Text { tab.texts(css("#standing")).join("") }
 
+// The line under "Solved!".
+pub fn attempt_of(tab: BrowserTab) -> Text { tab.texts(css("h2 + #attempt")).join("") }
+
 pub fn press_keys(tab: BrowserTab, keys: Str) {
   for key in keys.words() { tab.press(key) }
 }

@@ -14,6 +14,9 @@ pub helper session(puzzle: Puzzle) {
 
   pub var game = @known.resume(Game(puzzle.solution))
 
+  // Whether a hint came before this wall. A win wipes that from the record, so it's kept here too.
+  pub var took_hint = @known.took_hint
+
   // The stencil that the keys and the buttons act on.
   pub var chosen: Size = 0
 
@@ -55,6 +58,7 @@ pub helper session(puzzle: Puzzle) {
   fn resume() {
     @known = progress.record_of(puzzle)
     @game = @known.resume(Game(puzzle.solution))
+    @took_hint = @known.took_hint
     @held = none
     @history.clear()
   }
@@ -73,6 +77,7 @@ pub helper session(puzzle: Puzzle) {
   }
 
   fn save() {
+    @took_hint = @known.took_hint
     progress.save_move(puzzle, @game)
     @known = progress.record_of(puzzle)
   }

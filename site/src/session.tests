@@ -1,7 +1,7 @@
 // One puzzle that's open in two tabs.
 import random
 import test_tabs { BrowserTab, css, open_tab }
-import ./player { eye, eye_keys, open_lockers, press_keys, take_hints }
+import ./player { attempt_of, eye, eye_keys, open_lockers, press_keys, take_hints }
 
 with test_tabs
 
@@ -33,6 +33,7 @@ test "a hint in one tab costs the star in the other" {
   }
 
   expect second.is_visible("Solved!") and tally() == "1 of 24 solved, 0 without a hint"
+  expect attempt_of(second) == "With hints"
 }
 
 test "a win in one tab leaves the other no hinted wall to finish, or to undo into" {
@@ -131,6 +132,7 @@ test "whatever two tabs do, they show one wall, and a star needs a win with no h
     make(tab, move)
     if move == :hint { took_hint = true }
     if tab.is_visible("Solved!") {
+      expect attempt_of(tab) == if took_hint { "With hints" } else { "Without a hint" }
       wins += 1
       if not took_hint { unaided_wins += 1 }
       took_hint = false

@@ -11,6 +11,7 @@
 @keyframes arrive { from { opacity: 0; scale: 0.92; } }
 
 h2 { font-size: 1.7rem; }
+#attempt { font-weight: 600; }
 #commentary { color: var(--muted-foreground); }
 
 .order { display: grid; grid-template-columns: repeat(auto-fill, minmax(5.8rem, 1fr)); gap: 0.25rem; margin: 0; padding: 0; }

@@ -16,7 +16,13 @@ data Runner { key student: Student, stencil: Stencil }
 // This is where feet touch the floor, below the wall.
 const floor_y = wall_width + 205
 
-pub view Victory(stencils: [Stencil], paints: [Paint?], goal: view(), children: view()) {
+pub view Victory(
+  stencils: [Stencil],
+  paints: [Paint?],
+  took_hint: Bool,
+  goal: view(),
+  children: view(),
+) {
   var line = List.filled_by(stencils.size, index => Runner {
     student: student_at(index),
     stencil: stencils[index],
@@ -73,6 +79,9 @@ pub view Victory(stencils: [Stencil], paints: [Paint?], goal: view(), children: 
     view panel() {
       <div class="verdict">
         <h2>"Solved!"</h2>
+        <p id="attempt">
+          if took_hint { "With hints" } else { "Without a hint" }
+        </p>
         <p id="commentary" role="status">{commentary(@stage, @line)}</p>
         <RunningOrder line={@line} stage={@stage}/>
         <div class="onward">
