@@ -1,7 +1,6 @@
 .goal { display: grid; gap: 0.8rem; }
 
-/* The padding keeps the words out from under the sticker. */
-hgroup { display: grid; gap: 0.1rem; padding-right: 1rem; }
+hgroup { display: grid; gap: 0.1rem; }
 hgroup p { margin: 0; font-size: 0.72rem; font-weight: 600; letter-spacing: 0.08em; text-transform: uppercase; }
 h1 { font-size: 1.4rem; overflow-wrap: anywhere; }
 
@@ -16,4 +15,7 @@ h1 { font-size: 1.4rem; overflow-wrap: anywhere; }
   .goal { grid-template-columns: 5.5rem 1fr; gap: 0 0.8rem; }
   .target { grid-area: 1 / 1 / span 2; width: 100%; }
   h1 { font-size: 1.1rem; }
+
+  /* This keeps the words out from under the sticker. */
+  hgroup { padding-right: 1rem; }
 }

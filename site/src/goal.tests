@@ -1,5 +1,5 @@
 import test_tabs { BrowserTab, css, open_blank_tab, open_tab }
-import ./player { attempt_of, block_keys, block_link, eye_keys, press_keys, take_hints }
+import ./player { attempt_of, homemade_keys, homemade_link, eye_keys, press_keys, take_hints }
 
 with test_tabs
 
@@ -12,20 +12,20 @@ fn mark_on(tab: BrowserTab) -> Text? {
 }
 
 test "a homemade puzzle's poster has the best mark so far, and each win tells of its own attempt" {
-  tab = open_tab(block_link)
+  tab = open_tab(homemade_link)
   expect mark_on(tab) is none
   take_hints(tab, 2)
   expect mark_on(tab) == check and tab.count(css(".gold")) == 0 and attempt_of(tab) == "With hints"
   tab.click("Play again")
   expect mark_on(tab) == check
-  press_keys(tab, block_keys)
+  press_keys(tab, homemade_keys)
   expect mark_on(tab) == star and tab.count(css(".gold")) == 1
   expect attempt_of(tab) == "Without a hint"
 
   tab.click("Play again")
   take_hints(tab, 2)
   expect mark_on(tab) == star and attempt_of(tab) == "With hints"
-  tab.visit("{block_link}?title=Another")
+  tab.visit("{homemade_link}?title=Another")
   expect mark_on(tab) == star
   tab.click("Puzzles")
   expect tab.texts(css(".tally")) == ["0 of 24 solved, 0 without a hint"]
@@ -45,8 +45,8 @@ test "a hint that was undone before a reload leaves a check, on that puzzle alon
 }
 
 test "a win in one tab puts its mark on the other's poster" {
-  (first, second) = (open_tab(block_link), open_tab(block_link))
-  press_keys(first, block_keys)
+  (first, second) = (open_tab(homemade_link), open_tab(homemade_link))
+  press_keys(first, homemade_keys)
   expect mark_on(second) == star
 
   // The next attempt's hint doesn't change what the first tab says of its win.
@@ -55,7 +55,7 @@ test "a win in one tab puts its mark on the other's poster" {
 }
 
 fn with_saved_marks() -> BrowserTab {
-  code = block_link.strip_prefix("/shared/") else panic("it's a shared link")
+  code = homemade_link.strip_prefix("/shared/") else panic("it's a shared link")
   tab = open_blank_tab()
   tab.store(
     :local,
@@ -69,13 +69,13 @@ test "marks that were already saved show on their posters" {
   tab = with_saved_marks()
   tab.visit("/puzzles/1")
   expect mark_on(tab) == check
-  tab.visit(block_link)
+  tab.visit(homemade_link)
   expect mark_on(tab) == star
 }
 
 test "at any size of window, the mark is in view and clear of the picture" {
   tab = with_saved_marks()
-  tab.visit(each("/puzzles/1", block_link, "{block_link}?title={"W".repeat(40)}"))
+  tab.visit(each("/puzzles/1", homemade_link, "{homemade_link}?title={"W".repeat(40)}"))
   for (width, height) in [(320, 568), (667, 375), (816, 1180), (817, 1180), (1920, 1080)] {
     tab.resize(width, height)
     box = tab.bounding_box(poster_mark)

@@ -42,5 +42,5 @@ pub fn take_hints(tab: BrowserTab, count: Int) {
 }
 
 // A homemade puzzle, which these keys win, and so do two hints.
-pub const block_link = "/shared/2-00000c1070c10000000000000-00000000e1870000000000000"
-pub const block_keys = "up n up r right right"
+pub const homemade_link = "/shared/2-00000c1070c10000000000000-00000000e1870000000000000"
+pub const homemade_keys = "up n up r right right"
