@@ -8,7 +8,10 @@ import ./play { Play }
 import ./preferences
 import ./progress
 import ./puzzles { Puzzle, yearbook }
+import ./sounds { Speaker, WebAudio }
 import ./workshop { Workshop }
+
+with Speaker = WebAudio {}
 
 // No handler on any screen works out a hint until it has put that hint on record.
 claim before hints.next_hint(_) { progress.save_hint called }

@@ -1,0 +1,51 @@
+import test_tabs { BrowserTab, becomes_true, open_tab }
+import ./player { homemade_keys, homemade_link, press_keys }
+
+// The pitch of each note that the page has played.
+shared type Listener { notes: List<F64> = [] }
+
+Listener is Speaker {
+  fn play(edit self, frequency: F64, _seconds: F64, _delay: F64) { @notes.push(frequency) }
+}
+
+with test_tabs, Speaker = Listener {}
+
+fn watch_the_run(tab: BrowserTab) {
+  tab.set_frame_rate(10)
+  expect becomes_true(20s, () => tab.is_visible("Run in a new order"))
+}
+
+test "no note is played while Sound is off, and a move is heard once it's on" {
+  tab = open_tab("/")
+  tab.click("Sound")
+  tab.reload()
+  tab.visit(homemade_link)
+  press_keys(tab, homemade_keys)
+  watch_the_run(tab)
+  expect Speaker.notes == []
+
+  tab.click("Sound")
+  tab.click("Play again")
+  Speaker.notes.clear()
+  tab.press("up")
+  expect Speaker.notes.size == 2
+}
+
+test "a win is heard: its last move, the doors in the run, and the chime" {
+  tab = open_tab(homemade_link)
+  press_keys(tab, homemade_keys)
+  expect Speaker.notes.size == 10  // Five of the keys are moves, and a clack is two notes.
+  watch_the_run(tab)
+  chime_start = Speaker.notes.size - 4
+  expect chime_start > 10 and Speaker.notes[chime_start..] == [523.25, 659.25, 783.99, 1046.5]
+}
+
+test "the rest of a run is silent once Sound is turned off, in any tab" {
+  tab = open_tab(homemade_link)
+  press_keys(tab, homemade_keys)
+  switching = if each(false, true) { open_tab("/puzzles") } else { tab }
+  switching.click("Sound")
+  Speaker.notes.clear()
+  watch_the_run(tab)
+  expect Speaker.notes == []
+}
