@@ -1,11 +1,16 @@
 import test_tabs { BrowserTab, becomes_true, open_tab }
 import ./player { homemade_keys, homemade_link, press_keys }
 
-// The pitch of each note that the page has played.
-shared type Listener { notes: List<F64> = [] }
+// `notes` has the pitch of each note that the page has played.
+shared type Listener { notes: List<F64> = [], is_ringing: Bool = false }
 
 Listener is Speaker {
-  fn play(edit self, frequency: F64, _seconds: F64, _delay: F64) { @notes.push(frequency) }
+  fn play(edit self, frequency: F64, _seconds: F64, _delay: F64) {
+    @notes.push(frequency)
+    @is_ringing = true
+  }
+
+  fn hush(edit self) { @is_ringing = false }
 }
 
 with test_tabs, Speaker = Listener {}
@@ -48,4 +53,17 @@ test "the rest of a run is silent once Sound is turned off, in any tab" {
   Speaker.notes.clear()
   watch_the_run(tab)
   expect Speaker.notes == []
+}
+
+test "turning Sound off cuts a chime short, every time" {
+  tab = open_tab(homemade_link)
+  press_keys(tab, homemade_keys)
+  for _ in 0..2 {
+    tab.click("Skip the run")
+    expect Speaker.is_ringing
+    tab.click("Sound")
+    expect not Speaker.is_ringing
+    tab.click("Sound")
+    tab.click("Run in a new order")
+  }
 }
