@@ -16,6 +16,9 @@ with Speaker = WebAudio {}
 // No handler on any screen works out a hint until it has put that hint on record.
 claim before hints.next_hint(_) { progress.save_hint called }
 
+// No note goes around the function that checks the Sound switch.
+claim never uses Speaker.play except [sounds.strike]
+
 view School(children: view()) {
   <div class="school">
     // A click here leaves the focus where it was, so that the game still hears its keys.
