@@ -9,7 +9,8 @@ past one at a time as the picture appears.
   it off, and Ctrl+Z undoes.
 - A dot marks each door that's still wrong. A hint lays one stencil, and costs that attempt's star.
 - **Puzzles** has 24, in four grades. The browser remembers your marks and unfinished walls.
-- **Make one** cuts your own drawing into stencils, and gives you a link that holds the puzzle.
+- **Make one** cuts your own drawing into stencils, and gives you a link that holds the puzzle. Undo
+  and Redo go through your strokes and your cuts, and a cleared drawing can be brought back.
 
 It's written in Stet, whose pages are experimental. It has only been tried in Chromium.
 
@@ -51,7 +52,8 @@ It's written in Stet, whose pages are experimental. It has only been tried in Ch
 12. A homemade stencil may be in several parts, which move as one.
 13. A poster carries the best mark earned on its puzzle, clear of the picture: a gold star for a win
     without a hint, and a check for any other. The line under "Solved!" is about that attempt alone.
-14. No note plays while Sound is off, and moves and wins are heard while it's on.
+14. No note plays while Sound is off, and turning it off cuts short any that have begun. Moves and
+    wins are heard while it's on. Undo and Redo make no sound, and the chime comes at the run's end.
 
 ## Limits
 
@@ -79,6 +81,9 @@ what the page draws, or that a handler passes these rules the right values.
 | Only a win earns a mark, and a mark never falls. A hint on record stays until a win, and that win earns a star exactly when there's none. No handler works out a hint without first calling `save_hint`. | That this reaches the right puzzle's record is only tested. | record, app |
 | An unfinished wall is resumed from its record just as it was left, and a won one starts afresh. A saved wall that was edited by hand can't put a stencil over an edge. | Writing the record to the browser's storage and reading it back are only tested. | record |
 | A link's code gives back the stencils that were put in it, over the same doors. Two links only have the same id, which walls and marks are saved under, if they hold the same stencils. | The title and the rest of the address are only tested. | links, puzzles |
+| In the workshop, undoing a step gives back the drawing and the cut from before it. Undo and then Redo leave the same drawing and cut, and a cut that was offered still is. Neither changes the title. Undoing a cut leaves the drawing, and sets the slider to the earlier cut's number of stencils. | The order of the steps, what counts as one, and catching up with another tab are only tested. | project |
+| Clear keeps the drawing and the cut that was offered, and Undo leaves them kept. Bring it back is there exactly when something is kept and the easel is blank, and it restores both. | That they outlast a reload is only tested. | project |
+| Every note that's sent to the speaker goes through `strike`. | That `strike` obeys the Sound switch is only tested. | app |
 
 ## What's checked as it runs
 
@@ -89,11 +94,13 @@ offers a saved one. That the cutter finds some is only tested.
 
 That each of the 24 puzzles makes the picture beside it in site/src/puzzles.txt, and has an id of its
 own. So is all that the page draws and does: dragging, touch, keys, undo, saving, the yearbook, the
-workshop, and fitting on small screens. Rule 6 is tested by examples, and by random moves in two
-tabs. A test can't lose a release or leave the window, so those tests fire the events that Chromium
-sends then.
+poster's mark, the line under "Solved!", the workshop, and fitting on small screens. Rule 6 is
+tested by examples, and by random moves in two tabs. Rules 9 to 11 are tested by examples, and by
+random presses against a plain model. A test can't lose a release or leave the window, so those
+tests fire the events that Chromium sends then.
 
-The sounds are neither proved nor tested, apart from the state of their switch.
+Rule 14 is tested with a stand-in for the speaker, which hears each note. Other tests run the real
+one, but none can hear what comes out of it.
 
 ## Stet's parts
 
