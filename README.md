@@ -6,8 +6,10 @@ past one at a time as the picture appears.
 
 - Drag a stencil on or off the wall. Tap one to choose it, and tap the chosen one to turn it.
 - By keyboard, N chooses the next stencil, the arrows lay and move it, R turns it, Backspace takes
-  it off, and Ctrl+Z undoes.
-- A dot marks each door that's still wrong. A hint lays one stencil, and costs that attempt's star.
+  it off, P pins it, and Ctrl+Z undoes.
+- A dot marks each door that's still wrong. Pin the stencils that you're sure of, and the trace
+  outlines what's left for the others. A hint lays and pins one stencil, or unpins one that's out of
+  place, and costs that attempt's star.
 - **Puzzles** has 24, in four grades. The browser remembers your marks and unfinished walls.
 - **Make one** cuts your own drawing into stencils, and gives you a link that holds the puzzle. Undo
   and Redo go through your strokes and your cuts, and a cleared drawing can be brought back.
@@ -54,6 +56,24 @@ It's written in Stet, whose pages are experimental. It has only been tried in Ch
     without a hint, and a check for any other. The line under "Solved!" is about that attempt alone.
 14. No note plays while Sound is off, and turning it off cuts short any that have begun. Moves and
     wins are heard while it's on. Undo and Redo make no sound, and the chime comes at the run's end.
+15. Only a laid stencil can be pinned, and Pin and Unpin are each a move. A pinned stencil stays
+    exactly where it is until it's unpinned or the attempt is won. Trying to move it, turn it or take
+    it off says that it's pinned, until the next move or choice, and is no step. Pins never change
+    which doors are open or which arrangements win, and they're saved and shared with the attempt.
+16. A press on the wall passes through a pinned stencil, whose outline is only drawn while it's
+    chosen. If the press is on the chosen one and finds nothing else to take, that counts as trying
+    to move it. N skips pinned stencils, unless all are. Clear leaves them, and chooses the first
+    unpinned one. Like any move, Pin ends a drag, so it pins the stencil where the drag began.
+17. If any pinned stencil isn't in a place of the known solution, Hint only unpins and chooses the
+    first such one. Otherwise it lays the first stencil that's out of place, and pins it. Either is
+    one step to undo. Where stencils of one shape lie on one place, pinned ones have first claim to
+    it, and then the earlier in the tray. Hints alone win, in at most two for each stencil. Nothing
+    but Hint tells whether a stencil is in its known place.
+18. The trace is the outline of the doors that would be wrong if only the pinned stencils were laid,
+    including holes and the wall's edge. If the chosen stencil is unpinned and on the wall, its sides
+    that lie on the trace light up and are counted, and both follow a drag. The switch is off at
+    first, and remembered. Pins and the trace don't cost the star, and neither shows after a win.
+19. The title's link leads to the first unsolved puzzle, or to the last if they're all solved.
 
 ## Limits
 
