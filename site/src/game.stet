@@ -4,16 +4,27 @@ import ./stencil { Pose, Stencil, fits }
 import ./wall { layers_over, open_doors }
 
 // A stencil keeps its pose while it's off the wall, in its student's hands.
-pub data Piece { stencil: Stencil, is_laid: Bool = false }
+pub data Piece { stencil: Stencil, is_laid: Bool = false, is_pinned: Bool = false }
 
 pub type Game { pub readonly solution: List<Stencil>, pub readonly pieces: List<Piece> }
   // No move adds a stencil, loses one or changes its shape.
   claim @pieces.size == @solution.size
   claim every index in 0..@pieces.size { @pieces[index].stencil.shape == @solution[index].shape }
+  // Only a laid stencil is pinned, and no move shifts it, turns it or takes it off.
+  claim every piece in @pieces { piece.is_laid or not piece.is_pinned }
+  claim every method { keeps_pinned_in_place(old self, self) }
+
+pub spec fn keeps_pinned_in_place(before: Game, after: Game) -> Bool {
+  after.pieces.size == before.pieces.size and every index, piece in before.pieces {
+    if piece.is_pinned {
+      after.pieces[index].is_laid and after.pieces[index].stencil == piece.stencil
+    }
+  }
+}
 
 pub fn Game.new(solution: [Stencil]) -> Game {
   claim result.solution == solution
-  claim every piece in result.pieces { not piece.is_laid }
+  claim every piece in result.pieces { not piece.is_laid and not piece.is_pinned }
 
   Game { solution, pieces: solution.map(stencil => Piece { stencil: disguised(stencil) }) }
 }
@@ -59,31 +70,80 @@ pub fn Game.is_won(self) -> Bool {
   @pieces.all(piece => piece.is_laid) and @wrong_doors().is_blank()
 }
 
-// Lays a stencil on the wall, or moves it there, as near to `pose` as it fits.
+// Lays a stencil on the wall, or moves it there, as near to `pose` as it fits. This and the next
+// two moves do nothing to a pinned stencil.
 pub fn Game.lay(edit self, index: Size, pose: Pose) {
   require index < @pieces.size
   claim @pieces[index].is_laid and changes_only(index, old self, self)
-  claim @pieces[index].stencil == (old @pieces[index].stencil).posed(pose)
-  claim if fits(@solution[index].shape, pose) { @pieces[index].stencil.pose == pose }
+  claim @pieces[index].is_pinned == old @pieces[index].is_pinned
+  claim if not @pieces[index].is_pinned {
+    @pieces[index].stencil == (old @pieces[index].stencil).posed(pose)
+  }
 
+  claim if not @pieces[index].is_pinned and fits(@solution[index].shape, pose) {
+    @pieces[index].stencil.pose == pose
+  }
+
+  if @pieces[index].is_pinned { return }
   @pieces[index] = Piece { stencil: @pieces[index].stencil.posed(pose), is_laid: true }
 }
 
 pub fn Game.take_back(edit self, index: Size) {
   require index < @pieces.size
-  claim not @pieces[index].is_laid and changes_only(index, old self, self)
+  claim @pieces[index].is_laid == old @pieces[index].is_pinned
+  claim @pieces[index].is_pinned == old @pieces[index].is_pinned
   claim @pieces[index].stencil == old @pieces[index].stencil
+  claim changes_only(index, old self, self)
 
+  if @pieces[index].is_pinned { return }
   @pieces[index].is_laid = false
 }
 
 pub fn Game.turn(edit self, index: Size) {
   require index < @pieces.size
-  claim @pieces[index].stencil == (old @pieces[index].stencil).turned()
+  claim if not @pieces[index].is_pinned {
+    @pieces[index].stencil == (old @pieces[index].stencil).turned()
+  }
+
   claim @pieces[index].is_laid == old @pieces[index].is_laid
+  claim @pieces[index].is_pinned == old @pieces[index].is_pinned
   claim changes_only(index, old self, self)
 
+  if @pieces[index].is_pinned { return }
   @pieces[index].stencil = @pieces[index].stencil.turned()
+}
+
+// This does nothing to a stencil that's off the wall.
+pub fn Game.pin(edit self, index: Size) {
+  require index < @pieces.size
+  claim @pieces[index] == Piece { ..old @pieces[index], is_pinned: old @pieces[index].is_laid }
+  claim changes_only(index, old self, self)
+
+  @pieces[index].is_pinned = @pieces[index].is_laid
+}
+
+pub fn Game.unpin(edit self, index: Size) {
+  require index < @pieces.size
+  claim @pieces[index] == Piece { ..old @pieces[index], is_pinned: false }
+  claim changes_only(index, old self, self)
+
+  @pieces[index].is_pinned = false
+}
+
+// Every stencil that isn't pinned goes back to how it started.
+pub fn Game.clear(edit self) {
+  claim @solution == old @solution
+  claim every index, piece in old @pieces {
+    @pieces[index] == if piece.is_pinned { piece } else { Game(@solution).pieces[index] }
+  }
+
+  @pieces = List.filled_by(@pieces.size, index => {
+    if @pieces[index].is_pinned {
+      @pieces[index]
+    } else {
+      Piece { stencil: disguised(@solution[index]) }
+    }
+  })
 }
 
 pub spec fn changes_only(index: Int, before: Game, after: Game) -> Bool {
@@ -92,12 +152,15 @@ pub spec fn changes_only(index: Int, before: Game, after: Game) -> Bool {
   }
 }
 
-// Every game can be won from any position, by the same move that a player makes.
+// Every game can be won from any position, by the same moves that a player makes.
 pub fn Game.solved(self) -> Game {
   claim result.is_won() and result.solution == @solution
 
   var game = self
-  for index, goal in @solution { game.lay(index, goal.pose) }
+  for index, goal in @solution {
+    game.unpin(index)
+    game.lay(index, goal.pose)
+  }
 
   game
 }

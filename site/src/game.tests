@@ -37,3 +37,29 @@ test "a stencil that's taken back flips nothing, even when it's turned" {
 test "the known solution wins" (sketches: List<Sketch>) {
   expect Game(sketches.map(sketch => sketch.stencil())).solved().is_won()
 }
+
+test "a pinned stencil can't be moved, turned or taken off until it's unpinned" {
+  var game = two_bars()
+  game.lay(0, Pose {})
+  before = copy game
+  game.pin(0)
+  game.lay(0, Pose { row: 5 })
+  game.turn(0)
+  game.take_back(0)
+  game.clear()
+  expect game.pieces[0].is_pinned and game.wall() == Picture.drawn(["###"])
+  game.unpin(0)
+  expect game == before
+  game.clear()
+  expect game == two_bars()
+}
+
+test "only a laid stencil can be pinned, and it counts toward the win" {
+  var game = two_bars()
+  game.pin(0)
+  expect game == two_bars()
+  game.lay(0, Pose {})
+  game.pin(0)
+  game.lay(1, Pose { column: 1 })
+  expect game.is_won()
+}

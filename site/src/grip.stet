@@ -89,7 +89,11 @@ pub fn Grip.turn(edit self) {
 // Lets a dragged stencil go, either on the wall or away from it.
 pub fn Grip.drop_in(self, edit game: Game) {
   claim changes_only(@index, old game, game)
-  claim game.pieces[@index].stencil.pose.turns == @stencil.pose.turns
+  claim if old game.pieces[@index].is_pinned {
+    game.pieces[@index] == old game.pieces[@index]
+  } else {
+    game.pieces[@index].stencil.pose.turns == @stencil.pose.turns
+  }
 
   if @at.is_near_wall() or @middle().is_near_wall() {
     game.lay(@index, centered(@stencil, @middle()))

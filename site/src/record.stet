@@ -6,7 +6,7 @@ import ./stencil { Pose }
 pub type Mark = unsolved | with_hints | unaided
 Mark is Json
 
-pub data Placing { pose: Pose, is_laid: Bool }
+pub data Placing { pose: Pose, is_laid: Bool, is_pinned: Bool = false }
 Placing is Json
 
 // `mark` is the best so far, and the rest is the attempt that's under way.
@@ -49,7 +49,11 @@ pub fn Record.add_move(edit self, game: Game) {
   if game.is_won() {
     self = Record { mark: if @took_hint and @mark != :unaided { :with_hints } else { :unaided } }
   } else {
-    @layout = game.pieces.map(piece => Placing { pose: piece.stencil.pose, is_laid: piece.is_laid })
+    @layout = game.pieces.map(piece => Placing {
+      pose: piece.stencil.pose,
+      is_laid: piece.is_laid,
+      is_pinned: piece.is_pinned,
+    })
   }
 }
 
@@ -61,14 +65,17 @@ pub fn Record.resume(self, take game: Game) -> Game {
   } else {
     every index, placing in @layout {
       result.pieces[index].is_laid == placing.is_laid
+        and result.pieces[index].is_pinned == (placing.is_laid and placing.is_pinned)
         and result.pieces[index].stencil == result.solution[index].posed(placing.pose)
     }
   }
 
   if @layout.size != game.pieces.size { return game }
   for index, placing in @layout {
+    game.unpin(index)
     game.lay(index, placing.pose)
     if not placing.is_laid { game.take_back(index) }
+    if placing.is_pinned { game.pin(index) }
   }
 
   game
