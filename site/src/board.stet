@@ -27,7 +27,7 @@ pub view Board(play: session) {
   >
     for index in @stack {
       piece = play.shown.pieces[index]
-      if piece.is_laid {
+      if piece.is_laid and (index == play.chosen or not piece.is_pinned) {
         <LaidStencil
           stencil={piece.stencil}
           student={student_at(index)}

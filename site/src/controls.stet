@@ -3,7 +3,7 @@ import icons { Icon }
 import widgets/shortcuts { Command }
 import ./session { session }
 
-pub type Action = next | left | right | up | down | turn | take_back | cancel | undo | redo
+pub type Action = next | left | right | up | down | turn | take_back | pin | cancel | undo | redo
 
 pub fn commands() -> List<Command<Action>> {
   [
@@ -14,6 +14,7 @@ pub fn commands() -> List<Command<Action>> {
     Command { id: :down, label: "Move it down", keys: "down" },
     Command { id: :turn, label: "Turn it", keys: "r" },
     Command { id: :take_back, label: "Take it off the wall", keys: "backspace" },
+    Command { id: :pin, label: "Pin or unpin it", keys: "p" },
     Command { id: :cancel, label: "Cancel a drag", keys: "escape" },
     Command { id: :undo, label: "Undo", keys: "mod+z" },
     Command { id: :redo, label: "Redo", keys: "mod+shift+z" },
@@ -22,13 +23,20 @@ pub fn commands() -> List<Command<Action>> {
 
 pub view Toolbar(play: session) {
   live is_laid = play.game.pieces[play.chosen].is_laid
+  live is_pinned = play.game.pieces[play.chosen].is_pinned
+  live pin_label = if @is_pinned { "Unpin" } else { "Pin" }
+  live can_clear = play.game.pieces.any(piece => piece.is_laid and not piece.is_pinned)
 
   <div class="tools">
     <button aria-label="Turn" on.click={play.turn()}>
-      <Icon name={icons.rotate_cw_square}/><span>"Turn"</span>
+      <Icon name={icons.rotate_cw_square}/><span class="spare-when-tiny">"Turn"</span>
     </button>
     <button aria-label="Take off" disabled={not @is_laid} on.click={play.take_back()}>
       <Icon name={icons.square_minus}/><span class="spare">"Take off"</span>
+    </button>
+    <button class="pin" aria-label={@pin_label} disabled={not @is_laid} on.click={play.toggle_pin()}>
+      <Icon name={if @is_pinned { icons.pin_off } else { icons.pin }}/>
+      <span class="spare">{@pin_label}</span>
     </button>
     <button aria-label="Undo" disabled={not play.can_undo} on.click={play.undo_move()}>
       <Icon name={icons.undo_2}/><span class="spare">"Undo"</span>
@@ -36,7 +44,7 @@ pub view Toolbar(play: session) {
     <button aria-label="Redo" disabled={not play.can_redo} on.click={play.redo_move()}>
       <Icon name={icons.redo_2}/><span class="spare">"Redo"</span>
     </button>
-    <button aria-label="Clear" disabled={play.game.laid().is_empty()} on.click={play.start_over()}>
+    <button aria-label="Clear" disabled={not @can_clear} on.click={play.start_over()}>
       <Icon name={icons.eraser}/><span class="spare">"Clear"</span>
     </button>
     <button aria-label="Hint" on.click={play.take_hint()}>

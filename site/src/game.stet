@@ -146,6 +146,26 @@ pub fn Game.clear(edit self) {
   })
 }
 
+// The first unpinned stencil from `start` on, round the tray, or `start` if they're all pinned.
+pub fn Game.unpinned_from(self, start: Size) -> Size {
+  require start < @pieces.size
+  claim result < @pieces.size
+  claim if @pieces.all(piece => piece.is_pinned) {
+    result == start
+  } else {
+    not @pieces[result].is_pinned
+  }
+
+  // Only pinned ones are skipped.
+  claim every index, piece in @pieces {
+    is_skipped = if result >= start { start <= index < result } else { index >= start or index < result }
+    piece.is_pinned or not is_skipped
+  }
+
+  if @pieces[start..].find_where(piece => not piece.is_pinned) is some(steps) { return start + steps }
+  @pieces.find_where(piece => not piece.is_pinned) else start
+}
+
 pub spec fn changes_only(index: Int, before: Game, after: Game) -> Bool {
   after.solution == before.solution and every other in 0..before.pieces.size {
     other == index or after.pieces.get(other) == before.pieces.get(other)

@@ -33,10 +33,14 @@ fn centered(stencil: Stencil, middle: Point) -> Pose {
 }
 
 // Where several stencils overlap, a press takes the chosen one. But it takes one that's wholly
-// inside the chosen one first, since there'd be nowhere else to press that.
+// inside the chosen one first, since there'd be nowhere else to press that. It passes through
+// any that are pinned.
 pub fn stencil_under(game: Game, chosen: Size, point: Point) -> Size? {
+  claim if result is some(index) { index < game.pieces.size and not game.pieces[index].is_pinned }
+
   var found = List<Size>()
   for index, piece in game.pieces {
+    if piece.is_pinned { continue }
     if piece.is_laid and piece.stencil.squares().has(point.square()) { found.push(index) }
   }
 

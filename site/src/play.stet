@@ -42,6 +42,7 @@ view Solving(play: session, children: view()) {
       :down => play.nudge(0, 1)
       :turn => play.turn()
       :take_back => play.take_back()
+      :pin => play.toggle_pin()
       :cancel => play.cancel_drag()
       :undo => play.undo_move()
       :redo => play.redo_move()
@@ -58,6 +59,9 @@ view Solving(play: session, children: view()) {
     view floor() {
       <p id="standing" role="status">{standing(play.shown)}</p>
       <Toolbar play={play}/>
+      <p id="notice" role="status">
+        if not play.notice.is_empty() { <span>{play.notice}</span> }
+      </p>
     }
   </Corridor>
 }

@@ -27,11 +27,20 @@ pub fn eye() -> List<Int> {
 
 pub fn standing_of(tab: BrowserTab) -> Text { tab.texts(css("#standing")).join("") }
 
+pub fn notice_of(tab: BrowserTab) -> Text { tab.texts(css("#notice")).join("") }
+
+pub fn chosen_name(tab: BrowserTab) -> Text { tab.texts(css(".holder[aria-current]")).join("") }
+
 // The line under "Solved!".
 pub fn attempt_of(tab: BrowserTab) -> Text { tab.texts(css("h2 + #attempt")).join("") }
 
 pub fn press_keys(tab: BrowserTab, keys: Str) {
   for key in keys.words() { tab.press(key) }
+}
+
+// The first letters of the students whose stencils are pinned.
+pub fn pinned_initials(tab: BrowserTab) -> Text {
+  tab.texts(css(".holder[aria-description*=pinned]")).map(name => name[..1]).join("")
 }
 
 // These keys win the first puzzle.

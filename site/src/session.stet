@@ -7,6 +7,7 @@ import ./progress
 import ./puzzles { Puzzle }
 import ./sounds
 import ./stencil { Pose }
+import ./students { student_at }
 
 pub helper session(puzzle: Puzzle) {
   // Every tab plays the same attempt. This is its record as this tab last saved it or took it in.
@@ -19,6 +20,9 @@ pub helper session(puzzle: Puzzle) {
 
   // The stencil that the keys and the buttons act on.
   pub var chosen: Size = 0
+
+  // What the player was last told about the chosen stencil. The next move or choice ends it.
+  pub var notice = ""
 
   pub var held: Grip? = none
 
@@ -60,6 +64,7 @@ pub helper session(puzzle: Puzzle) {
     @game = @known.resume(Game(puzzle.solution))
     @took_hint = @known.took_hint
     @held = none
+    @notice = ""
     @history.clear()
   }
 
@@ -76,40 +81,59 @@ pub helper session(puzzle: Puzzle) {
     sounds.clack(@game.wall().size())
   }
 
+  // A move of the chosen stencil, which its pin forbids.
+  fn move_chosen(move: pure fn(edit Game, Size)) {
+    index = @chosen
+    if @game.pieces[index].is_pinned { refuse() } else { play(it => move(edit it, index)) }
+  }
+
+  // Another tab may have taken the pin out, so this catches up as a move does.
+  fn refuse() {
+    @held = none
+    if not catch_up() {
+      @notice = "{student_at(@chosen).first_name}'s stencil is pinned."
+    }
+  }
+
   fn save() {
+    @notice = ""
     @took_hint = @known.took_hint
     progress.save_move(puzzle, @game)
     @known = progress.record_of(puzzle)
   }
 
   pub fn choose(index: Size) {
-    if @held is none { @chosen = index }
+    if @held is not none or index == @chosen { return }
+    @chosen = index
+    @notice = ""
   }
 
-  pub fn choose_next() { choose((@chosen + 1) % @game.pieces.size) }
+  pub fn choose_next() {
+    choose(@game.unpinned_from((@chosen + 1) % @game.pieces.size))
+  }
 
   pub fn turn() {
-    if edit @held is some(held) {
+    if not @game.pieces[@chosen].is_pinned and edit @held is some(held) {
       held.turn()
       return
     }
 
-    index = @chosen
-    play(it => it.turn(index))
+    move_chosen((edit it, index) => it.turn(index))
   }
 
   // A stencil that's off the wall is laid on it first.
   pub fn nudge(across: Int, down: Int) {
-    index = @chosen
-    piece = @game.pieces[index]
+    piece = @game.pieces[@chosen]
     pose = piece.stencil.pose
     moved = Pose { ..pose, column: pose.column + across, row: pose.row + down }
-    play(it => it.lay(index, if piece.is_laid { moved } else { pose }))
+    move_chosen((edit it, index) => it.lay(index, if piece.is_laid { moved } else { pose }))
   }
 
-  pub fn take_back() {
+  pub fn take_back() { move_chosen((edit it, index) => it.take_back(index)) }
+
+  pub fn toggle_pin() {
     index = @chosen
-    play(it => it.take_back(index))
+    play(it => if it.pieces[index].is_pinned { it.unpin(index) } else { it.pin(index) })
   }
 
   pub fn take_hint() {
@@ -122,8 +146,8 @@ pub helper session(puzzle: Puzzle) {
   }
 
   pub fn start_over() {
-    play(it => it = Game(it.solution))
-    @chosen = 0
+    play(it => it.clear())
+    choose(@game.unpinned_from(0))
   }
 
   // The win ended its attempt, so this starts afresh, unless another tab has begun the next one.
@@ -162,6 +186,9 @@ pub helper session(puzzle: Puzzle) {
       hold(pointer, Grip.on_wall(@game, index, at))
     } else if not @game.pieces[@chosen].is_laid {
       hold(pointer, Grip.brought_to(@game, @chosen, at))
+    } else if @game.pieces[@chosen].stencil.squares().has(at.square()) {
+      // Only its pin can have kept the press from taking it.
+      refuse()
     }
   }
 
@@ -171,6 +198,7 @@ pub helper session(puzzle: Puzzle) {
   fn hold(pointer: Int, take new_grip: Grip) {
     @was_chosen = new_grip.index == @chosen
     @chosen = new_grip.index
+    @notice = ""
     @holding_pointer = pointer
     @held = new_grip
   }
@@ -178,6 +206,7 @@ pub helper session(puzzle: Puzzle) {
   pub fn drag(pointer: Int, at: Point) {
     if pointer != @holding_pointer { return }
     if edit @held is some(held) { held.move_to(at) }
+    if @held is some(held) and held.is_drag and @game.pieces[held.index].is_pinned { refuse() }
   }
 
   // One tap chooses a stencil, and a tap on the chosen one turns it.

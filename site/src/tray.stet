@@ -53,5 +53,6 @@ fn whereabouts(piece: Piece) -> Text {
   stencil = piece.stencil
   size = "{stencil.width()} wide and {stencil.height()} high"
   if not piece.is_laid { return "{size}, off the wall" }
-  "{size}, at row {stencil.pose.row + 1} and column {stencil.pose.column + 1}"
+  pinned = if piece.is_pinned { "pinned " } else { "" }
+  "{size}, {pinned}at row {stencil.pose.row + 1} and column {stencil.pose.column + 1}"
 }

@@ -1,0 +1,196 @@
+// Pinning stencils on the page.
+import test_tabs { BrowserTab, css, open_blank_tab, open_tab }
+import ./player {
+  attempt_of, chosen_name, homemade_link, notice_of, open_lockers, pinned_initials, press_keys,
+}
+
+with test_tabs
+
+const wall = css("#wall")
+const refusal = "Ada's stencil is pinned."
+
+// Up lays Ada's stencil on these lockers, which are its known place.
+const adas_place: List<Int> = [23, 24, 25, 33, 34, 35, 43, 44, 45]
+
+fn with_ada_pinned() -> BrowserTab {
+  tab = open_tab(homemade_link)
+  press_keys(tab, "up p")
+  tab
+}
+
+fn point_at_locker(tab: BrowserTab, number: Int) {
+  tab.point_at(wall, F64((number - 1) % 10 * 100 + 50), F64((number - 1) / 10 * 100 + 50))
+}
+
+fn drag_to(tab: BrowserTab, locker: Int) {
+  tab.pointer_down()
+  point_at_locker(tab, locker)
+  tab.pointer_up()
+}
+
+test "only a laid stencil can be pinned, and Pin and Unpin are each a step" {
+  tab = open_tab(homemade_link)
+  tab.press("p")
+  expect tab.is_disabled("Pin") and tab.is_disabled("Undo")
+  tab.press("up")
+  tab.click("Pin")
+  expect pinned_initials(tab) == "A"
+  expect tab.attribute("Ada's stencil", "aria-description")
+    == "3 wide and 3 high, pinned at row 3 and column 3"
+  tab.click("Unpin")
+  for (key, pinned) in [("ctrl+z", "A"), ("ctrl+z", ""), ("ctrl+shift+z", "A")] {
+    tab.press(key)
+    expect pinned_initials(tab) == pinned and open_lockers(tab) == adas_place
+  }
+}
+
+test "no key, button, tap or drag moves a pinned stencil, and trying is no step" {
+  tab = with_ada_pinned()
+  gestures: List<Text> = [
+    "left", "r", "backspace", "Turn", "Take off", "click", "tap", "enter", "card", "held", "wall",
+  ]
+  for gesture in gestures {
+    press_keys(tab, "n")
+    tab.click("Ada's stencil")
+    expect chosen_name(tab) == "Ada" and notice_of(tab) == ""
+    match gesture {
+      "Turn" | "Take off" => tab.click(gesture)
+      "click" => tab.click("Ada's stencil")
+      "tap" => tab.tap("Ada's stencil")
+      "card" => {
+        tab.hover("Ada's stencil")
+        tab.pointer_down()
+        point_at_locker(tab, 78)
+        expect open_lockers(tab) == adas_place and tab.count(css(".carried")) == 0
+        tab.pointer_up()
+      }
+      "held" => {
+        tab.hover("Ada's stencil")
+        tab.pointer_down()
+        tab.press("r")
+        expect tab.count(css(".carried")) == 0
+        tab.pointer_up()
+      }
+      "wall" => {
+        point_at_locker(tab, 34)
+        drag_to(tab, 78)
+      }
+      else => tab.press(gesture)
+    }
+
+    expect open_lockers(tab) == adas_place and notice_of(tab) == refusal
+  }
+
+  tab.click("Undo")
+  expect pinned_initials(tab) == "" and open_lockers(tab) == adas_place and notice_of(tab) == ""
+  tab.click("Undo")
+  expect open_lockers(tab) == [] and tab.is_disabled("Undo")
+}
+
+test "N, a press on the wall and Clear all pass over a pinned stencil" {
+  tab = with_ada_pinned()
+  expect tab.count(css(".laid")) == 1
+  for _ in 0..2 {
+    tab.press("n")
+    expect chosen_name(tab) == "Ben" and tab.count(css(".laid")) == 0
+  }
+
+  expect open_lockers(tab) == adas_place
+  point_at_locker(tab, 34)
+  drag_to(tab, 34)
+  expect tab.count(css(".holder.away")) == 2 and not open_lockers(tab).has(34)
+  tab.click("Clear")
+  expect open_lockers(tab) == adas_place and chosen_name(tab) == "Ben" and tab.is_disabled("Clear")
+  tab.click("Ada's stencil")
+  expect tab.count(css(".laid.chosen")) == 1 and tab.is_enabled("Unpin") and notice_of(tab) == ""
+}
+
+test "a drag takes the stencil that's under the chosen, pinned one" {
+  tab = open_tab(homemade_link)
+  press_keys(tab, "n up n up p")
+  point_at_locker(tab, 34)
+  drag_to(tab, 39)
+  expect chosen_name(tab) == "Ben" and notice_of(tab) == ""
+  expect open_lockers(tab).filter(number => (number - 1) % 10 < 5) == adas_place
+}
+
+test "Clear chooses the first unpinned stencil, and N visits them all once all are pinned" {
+  tab = open_tab("/")
+  press_keys(tab, "up p n n up")
+  tab.click("Clear")
+  expect chosen_name(tab) == "Ben"
+  press_keys(tab, "up p n up p")
+  expect tab.is_disabled("Clear")
+  for name in ["Ada", "Ben", "Cleo"] {
+    tab.press("n")
+    expect chosen_name(tab) == name
+  }
+}
+
+test "P ends a drag, and pins the stencil where the drag began" {
+  tab = open_tab(homemade_link)
+  tab.press("up")
+  point_at_locker(tab, 34)
+  tab.pointer_down()
+  point_at_locker(tab, 78)
+  tab.press("p")
+  tab.pointer_up()
+  expect open_lockers(tab) == adas_place and pinned_initials(tab) == "A"
+}
+
+test "a pin doesn't cost the star, and a win ends it" {
+  tab = with_ada_pinned()
+  press_keys(tab, "n up r right right")
+  expect attempt_of(tab) == "Without a hint"
+  if each(false, true) { tab.reload() } else { tab.click("Play again") }
+  expect pinned_initials(tab) == "" and tab.is_disabled("Pin")
+}
+
+// What storage holds after these keys, in a browser of their own.
+fn saved_after(keys: Str) -> Text? {
+  elsewhere = open_tab(homemade_link, browser: "elsewhere")
+  press_keys(elsewhere, keys)
+  elsewhere.stored(:local, "progress")
+}
+
+test "tabs share pins, which outlast a reload" {
+  (first, second) = (open_tab(homemade_link), open_tab(homemade_link))
+  first.press("up")
+  expect open_lockers(second) == adas_place
+  first.press("p")
+  second.press("left")
+  expect notice_of(second) == refusal
+  first.reload()
+  expect pinned_initials(first) == "A" and open_lockers(first) == adas_place
+  first.press("p")
+  expect pinned_initials(second) == "" and notice_of(second) == ""
+}
+
+test "a tab that missed a pin only catches up, and then refuses" {
+  tab = open_tab(homemade_link)
+  tab.press("up")
+  tab.store(:local, "progress", saved_after("up p"), is_heard: false)
+  tab.press(each("left", "p"))
+  expect open_lockers(tab) == adas_place and pinned_initials(tab) == "A" and notice_of(tab) == ""
+  tab.press("left")
+  expect notice_of(tab) == refusal
+  tab.reload()
+  expect open_lockers(tab) == adas_place and pinned_initials(tab) == "A"
+}
+
+test "a tab that missed an Unpin only catches up, and doesn't say that it's pinned" {
+  tab = with_ada_pinned()
+  tab.store(:local, "progress", saved_after("up p p"), is_heard: false)
+  tab.press("left")
+  expect open_lockers(tab) == adas_place and pinned_initials(tab) == "" and notice_of(tab) == ""
+}
+
+test "a wall from before pins has none, and nor has a saved stencil that's off the wall" {
+  code = homemade_link.strip_prefix("/shared/") else panic("it's a shared link")
+  ada = `{"pose":{"turns":1,"column":2,"row":2},"is_laid":true}`
+  ben = each(`{"pose":{},"is_laid":false}`, `{"pose":{},"is_laid":false,"is_pinned":true}`)
+  tab = open_blank_tab()
+  tab.store(:local, "progress", `{"records":{"` + code + `":{"layout":` + "[{ada},{ben}]" + `}}}`)
+  tab.visit(homemade_link)
+  expect open_lockers(tab) == adas_place and pinned_initials(tab) == ""
+}
