@@ -34,7 +34,12 @@ pub view Toolbar(play: session) {
     <button aria-label="Take off" disabled={not @is_laid} on.click={play.take_back()}>
       <Icon name={icons.square_minus}/><span class="spare">"Take off"</span>
     </button>
-    <button class="pin" aria-label={@pin_label} disabled={not @is_laid} on.click={play.toggle_pin()}>
+    <button
+      class="pin"
+      aria-label={@pin_label}
+      disabled={not @is_laid}
+      on.click={play.toggle_pin()}
+    >
       <Icon name={if @is_pinned { icons.pin_off } else { icons.pin }}/>
       <span class="spare">{@pin_label}</span>
     </button>

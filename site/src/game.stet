@@ -158,11 +158,19 @@ pub fn Game.unpinned_from(self, start: Size) -> Size {
 
   // Only pinned ones are skipped.
   claim every index, piece in @pieces {
-    is_skipped = if result >= start { start <= index < result } else { index >= start or index < result }
+    is_skipped = if result >= start {
+      start <= index < result
+    } else {
+      index >= start or index < result
+    }
+
     piece.is_pinned or not is_skipped
   }
 
-  if @pieces[start..].find_where(piece => not piece.is_pinned) is some(steps) { return start + steps }
+  if @pieces[start..].find_where(piece => not piece.is_pinned) is some(steps) {
+    return start + steps
+  }
+
   @pieces.find_where(piece => not piece.is_pinned) else start
 }
 

@@ -36,7 +36,9 @@ fn centered(stencil: Stencil, middle: Point) -> Pose {
 // inside the chosen one first, since there'd be nowhere else to press that. It passes through
 // any that are pinned.
 pub fn stencil_under(game: Game, chosen: Size, point: Point) -> Size? {
-  claim if result is some(index) { index < game.pieces.size and not game.pieces[index].is_pinned }
+  claim if result is some(index) {
+    index < game.pieces.size and not game.pieces[index].is_pinned
+  }
 
   var found = List<Size>()
   for index, piece in game.pieces {

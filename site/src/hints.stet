@@ -1,23 +1,33 @@
-// A hint lays one stencil where the known solution has it.
-import ./game { Game }
+// A hint pins one stencil where the known solution has it, or unpins one that's elsewhere.
+import ./game { Game, Piece, changes_only }
 import ./stencil { Pose, Stencil }
 
-pub data Hint { index: Size, pose: Pose }
+pub type Advice = unpin | pin_at(Pose)
+pub data Hint { index: Size, advice: Advice }
 
 // Stencils are matched to places by the doors that they cover. So one that's in its twin's place,
 // or is turned in a way that makes no difference, is left alone.
 pub fn next_hint(game: Game) -> Hint? {
   claim if result is some(hint) {
-    hint.index < game.pieces.size and any goal in game.solution {
-      game.pieces[hint.index].stencil.posed(hint.pose).footprint() == goal.footprint()
+    hint.index < game.pieces.size and game.pieces[hint.index].is_pinned == (hint.advice is :unpin)
+  }
+
+  claim if result is some(hint) and hint.advice is :pin_at(pose) {
+    any goal in game.solution {
+      game.pieces[hint.index].stencil.posed(pose).footprint() == goal.footprint()
     }
   }
 
+  // Pinned stencils have first claim to a place, and are the first to be put right.
+  indexes = List.filled_by(game.pieces.size, index => index)
+  claimants = indexes.sorted_by(index => not game.pieces[index].is_pinned)
+
   var vacant = copy game.solution
   var misplaced = List<Size>()
-  for index, piece in game.pieces {
+  for index in claimants {
     invariant every goal in vacant { game.solution.has(goal) }
 
+    piece = game.pieces[index]
     covered = piece.stencil.footprint()
     if piece.is_laid and vacant.find_where(goal => goal.footprint() == covered) is some(place) {
       _ = vacant.remove(place)
@@ -27,8 +37,29 @@ pub fn next_hint(game: Game) -> Hint? {
   }
 
   index = try misplaced.first()
+  if game.pieces[index].is_pinned { return Hint { index, advice: :unpin } }
   poses = vacant.filter_map(goal => pose_matching(game.pieces[index].stencil, goal))
-  Hint { index, pose: poses.first() else panic("every stencil has a place") }
+  Hint { index, advice: :pin_at(poses.first() else panic("every stencil has a place")) }
+}
+
+pub fn Hint.carry_out(self, edit game: Game) {
+  require @index < game.pieces.size
+
+  spec before = old game.pieces[@index]
+  claim changes_only(@index, old game, game)
+  claim if @advice is :unpin { game.pieces[@index] == Piece { ..before, is_pinned: false } }
+  claim if @advice is :pin_at(pose) and not before.is_pinned {
+    game.pieces[@index]
+      == Piece { stencil: before.stencil.posed(pose), is_laid: true, is_pinned: true }
+  }
+
+  match @advice {
+    :unpin => game.unpin(@index)
+    :pin_at(pose) => {
+      game.lay(@index, pose)
+      game.pin(@index)
+    }
+  }
 }
 
 fn pose_matching(stencil: Stencil, goal: Stencil) -> Pose? {

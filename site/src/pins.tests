@@ -194,3 +194,51 @@ test "a wall from before pins has none, and nor has a saved stencil that's off t
   tab.visit(homemade_link)
   expect open_lockers(tab) == adas_place and pinned_initials(tab) == ""
 }
+
+// This is one door to the left of Ada's known place.
+const beside_it: List<Int> = [22, 23, 24, 32, 33, 34, 42, 43, 44]
+
+test "a hint only unpins a stencil that's out of place, which costs the star" {
+  tab = open_tab(homemade_link)
+  press_keys(tab, "up left p n")
+  expect notice_of(tab) == ""
+  tab.click("Hint")
+  expect notice_of(tab) == "The known solution has Ada's stencil elsewhere."
+  expect open_lockers(tab) == beside_it and pinned_initials(tab) == "" and chosen_name(tab) == "Ada"
+  tab.click("Undo")
+  expect open_lockers(tab) == beside_it and pinned_initials(tab) == "A" and notice_of(tab) == ""
+  if each(false, true) { tab.reload() }
+  press_keys(tab, "p right n up r right right")
+  expect attempt_of(tab) == "With hints"
+
+  tab.click("Play again")
+  press_keys(tab, "up left p")
+  for (open, pinned) in [(beside_it, ""), (adas_place, "A")] {
+    tab.click("Hint")
+    expect open_lockers(tab) == open and pinned_initials(tab) == pinned
+  }
+
+  expect notice_of(tab) == ""
+  tab.click("Hint")
+  tab.click("Play again")
+  expect pinned_initials(tab) == "" and open_lockers(tab) == []
+}
+
+test "of twins on one place, a pinned one has first claim to it, and then the earlier" {
+  tab = open_tab(
+    "/shared/3-00000c0030000000000000000-000000c003000000000000000-0000000000000008700000000"
+  )
+  press_keys(tab, "up n up p")
+  piled = "2 wide and 2 high, at row 3 and column 3"
+  tab.click("Hint")
+  expect open_lockers(tab) == [23, 24, 27, 28, 33, 34, 37, 38] and pinned_initials(tab) == "AB"
+  expect tab.attribute("Ada's stencil", "aria-description")
+    == "2 wide and 2 high, pinned at row 3 and column 7"
+  tab.click("Undo")
+  expect tab.attribute("Ada's stencil", "aria-description") == piled and pinned_initials(tab) == "B"
+  tab.press("p")
+  tab.click("Hint")
+  expect notice_of(tab) == "The known solution has Ben's stencil elsewhere."
+  expect tab.attribute("Ben's stencil", "aria-description") == piled and pinned_initials(tab) == "A"
+  expect open_lockers(tab) == []
+}

@@ -50,6 +50,14 @@ pub fn take_hints(tab: BrowserTab, count: Int) {
   for _ in 0..count { tab.click("Hint") }
 }
 
+// Clear would leave the stencils that hints have pinned.
+pub fn unpin_all(tab: BrowserTab) {
+  for name in tab.texts(css(".holder[aria-description*=pinned]")) {
+    tab.focus("Turn")
+    tab.press_in("{name}'s stencil", "p")
+  }
+}
+
 // A homemade puzzle, which these keys win, and so do two hints.
 pub const homemade_link = "/shared/2-00000c1070c10000000000000-00000000e1870000000000000"
 pub const homemade_keys = "up n up r right right"

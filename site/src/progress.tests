@@ -1,5 +1,5 @@
 import test_tabs { css, open_blank_tab, open_tab }
-import ./player { eye_keys, open_lockers, press_keys, standing_of, take_hints }
+import ./player { eye_keys, open_lockers, press_keys, standing_of, take_hints, unpin_all }
 
 with test_tabs
 
@@ -56,6 +56,7 @@ test "a hint still counts after Clear and a reload, but not in a new game" {
   marks = open_tab("/puzzles")
   expect marks.texts(css(".tally")) == ["0 of 24 solved, 0 without a hint"]
   take_hints(tab, 1)
+  unpin_all(tab)
   tab.click("Clear")
   tab.reload()
   press_keys(tab, eye_keys)

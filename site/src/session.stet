@@ -90,10 +90,10 @@ pub helper session(puzzle: Puzzle) {
   // Another tab may have taken the pin out, so this catches up as a move does.
   fn refuse() {
     @held = none
-    if not catch_up() {
-      @notice = "{student_at(@chosen).first_name}'s stencil is pinned."
-    }
+    if not catch_up() { @notice = "{chosen_stencil()} is pinned." }
   }
+
+  fn chosen_stencil() -> Text { "{student_at(@chosen).first_name}'s stencil" }
 
   fn save() {
     @notice = ""
@@ -142,7 +142,10 @@ pub helper session(puzzle: Puzzle) {
     @known = progress.record_of(puzzle)
     hint = next_hint(@game) else return
     @chosen = hint.index
-    play(it => it.lay(hint.index, hint.pose))
+    play(it => hint.carry_out(edit it))
+    if hint.advice is :unpin {
+      @notice = "The known solution has {chosen_stencil()} elsewhere."
+    }
   }
 
   pub fn start_over() {

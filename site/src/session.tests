@@ -1,7 +1,9 @@
 // One puzzle that's open in two tabs.
 import random
 import test_tabs { BrowserTab, css, open_tab }
-import ./player { attempt_of, eye, eye_keys, open_lockers, press_keys, take_hints }
+import ./player {
+  attempt_of, eye, eye_keys, open_lockers, pinned_initials, press_keys, take_hints, unpin_all,
+}
 
 with test_tabs
 
@@ -26,6 +28,7 @@ test "a hint in one tab costs the star in the other" {
   (first, second) = two_tabs()
   take_hints(first, 2)
   if each(false, true) {
+    unpin_all(second)
     second.click("Clear")
     press_keys(second, eye_keys)
   } else {
@@ -39,6 +42,7 @@ test "a hint in one tab costs the star in the other" {
 test "a win in one tab leaves the other no hinted wall to finish, or to undo into" {
   (first, second) = two_tabs()
   take_hints(first, 2)
+  unpin_all(first)
   first.click("Clear")
   press_keys(second, eye_keys)
   expect open_lockers(first) == [] and first.is_disabled("Undo")
@@ -83,7 +87,7 @@ test "a tab that missed another's moves catches up, and doesn't save over them" 
   tab = open_tab("/puzzles/1")
   press_keys(tab, "n n up up ctrl+z")
   tab.store(:local, "progress", elsewhere.stored(:local, "progress"), is_heard: false)
-  tab.click(each("Turn", "Take off", "Undo", "Redo", "Clear", "Hint"))
+  tab.click(each("Turn", "Take off", "Pin", "Undo", "Redo", "Clear", "Hint"))
   expect open_lockers(tab) == open_lockers(elsewhere)
   expect tab.stored(:local, "progress") == elsewhere.stored(:local, "progress")
 }
@@ -98,7 +102,7 @@ test "Play again joins an attempt that the tab hadn't heard of" {
   expect open_lockers(tab) == open_lockers(elsewhere)
 }
 
-type Move = hint | up | turn | take_off | next | undo | redo | reload | win
+type Move = hint | up | turn | take_off | pin | next | undo | redo | reload | win
 
 fn make(tab: BrowserTab, move: Move) {
   match move {
@@ -106,11 +110,13 @@ fn make(tab: BrowserTab, move: Move) {
     :up => tab.press("up")
     :turn => tab.press("r")
     :take_off => tab.press("backspace")
+    :pin => tab.press("p")
     :next => tab.press("n")
     :undo => tab.press("ctrl+z")
     :redo => tab.press("ctrl+shift+z")
     :reload => tab.reload()
     :win => {
+      unpin_all(tab)
       if tab.is_disabled("Clear") { tab.press("up") }
       tab.click("Clear")
       press_keys(tab, eye_keys)
@@ -141,6 +147,7 @@ test "whatever two tabs do, they show one wall, and a star needs a win with no h
     }
 
     expect open_lockers(first) == open_lockers(second)
+    expect pinned_initials(first) == pinned_initials(second)
   }
 
   expect wins >= 1 and tally() == "1 of 24 solved, {min(unaided_wins, 1)} without a hint"
