@@ -2,6 +2,7 @@
 import test_tabs { BrowserTab, css, open_blank_tab, open_tab }
 import ./player {
   attempt_of, chosen_name, homemade_link, notice_of, open_lockers, pinned_initials, press_keys,
+  take_hints,
 }
 
 with test_tabs
@@ -241,4 +242,18 @@ test "of twins on one place, a pinned one has first claim to it, and then the ea
   expect notice_of(tab) == "The known solution has Ben's stencil elsewhere."
   expect tab.attribute("Ben's stencil", "aria-description") == piled and pinned_initials(tab) == "A"
   expect open_lockers(tab) == []
+}
+
+test "on a narrow phone, the tools are whole, and the cards tell waiting, laid and pinned apart" {
+  tab = open_tab("/puzzles/24")
+  tab.resize(320, 640)
+  take_hints(tab, 4)
+  press_keys(tab, "n up n up")
+  expect not tab.overflows_horizontally(css("html, main, .tools, .tools button"))
+  tools = tab.bounding_boxes(css(".tools button"))
+  expect tools.size == 7
+  expect tools.all(box => box.y == tools[0].y and box.x >= 0.0 and box.x + box.width <= 320.0)
+  expect tab.count(css(".holder.pinned .tack")) == 4
+  expect tab.count(css(".holder.away:not(.pinned)")) == 2 and tab.count(css(".tack")) == 4
+  expect tab.count(css(".holder:not(.away)")) == 2
 }

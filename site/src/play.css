@@ -7,7 +7,6 @@
 @media (max-width: 51rem) {
   /* The notice covers the line above the tools, so that nothing shifts under a finger. */
   #standing, #notice { grid-area: 1 / 1; }
-  #notice { font-size: min(1em, 3.9vw); }
-  #notice span { min-width: 100%; }
+  #notice { width: min(100%, 24rem); font-size: min(1em, 3.9vw); }
   .tip { margin-top: 0.4rem; padding-top: 0.3rem; font-size: 0.8rem; line-height: 1.3; }
 }

@@ -1,4 +1,5 @@
 // The students wait beside the wall, each with a stencil.
+import icons { Icon }
 import ./cutouts { Swatch, widest_span }
 import ./game { Piece }
 import ./lockers { point_of }
@@ -23,6 +24,7 @@ pub view Tray(play: session) {
       <button
         class="plain holder"
         class.away={piece.is_laid}
+        class.pinned={piece.is_pinned}
         style.--own={student.color}
         aria-label="{student.first_name}'s stencil"
         aria-description={whereabouts(piece)}
@@ -44,6 +46,7 @@ pub view Tray(play: session) {
       >
         <span class="owner"><Portrait student={student}/>{student.first_name}</span>
         <span class="shape"><Swatch stencil={piece.stencil} student={student} span={@span}/></span>
+        if piece.is_pinned { <span class="tack"><Icon name={icons.pin}/></span> }
       </button>
     }
   </div>
