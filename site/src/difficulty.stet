@@ -1,33 +1,8 @@
 // A puzzle is graded by how much of its stencils' outlines cancels in the known solution.
-import ./picture { Picture, Square, door_count, side }
+import ./edges { Edge, edges, outline_length, runs_along }
+import ./picture { Picture, Square, door_count }
 import ./stencil { Stencil }
 import ./wall { layers_over, open_doors }
-
-// The side of a door, named by the squares that it separates.
-data Edge { before: Square, after: Square }
-
-const edges = all_edges()
-
-// These include the rim of the wall, where one of the squares is off it.
-fn all_edges() -> List<Edge> {
-  var found = List<Edge>()
-  for along in 0..side {
-    for across in 0..=side {
-      right = Square { column: across, row: along }
-      found.push(Edge { before: Square { ..right, column: across - 1 }, after: right })
-      below = Square { column: along, row: across }
-      found.push(Edge { before: Square { ..below, row: across - 1 }, after: below })
-    }
-  }
-
-  found
-}
-
-fn Edge.borders(self, picture: Picture) -> Bool {
-  picture.has_square(@before) != picture.has_square(@after)
-}
-
-fn outline_length(picture: Picture) -> Size { edges.count(edge => edge.borders(picture)) }
 
 // Outlines cancel in pairs, just as doors do. So the picture's outline is exactly what's left of
 // the stencils' outlines, and the rest of their length has cancelled.
@@ -36,21 +11,8 @@ pub proof fn outlines_cancel_in_pairs(a: Picture, b: Picture, before: Square, af
   claim edge.borders(a.flipped_by(b)) == (edge.borders(a) != edge.borders(b))
 }
 
-// The stencil covers the square on one side of the edge, and not the one on the other.
-spec fn runs_along(stencil: Stencil, edge: Edge) -> Bool {
-  stencil.squares().has(edge.before) != stencil.squares().has(edge.after)
-}
-
 spec fn outlines_along(edge: Edge, stencils: [Stencil]) -> Int {
   stencils.count(stencil => runs_along(stencil, edge))
-}
-
-// Every side of every door is among the edges just once, and there's nothing else.
-pub proof fn edges_are_the_sides_of_doors(edge: Edge) {
-  spec is_side = (edge.before.is_on_wall() or edge.after.is_on_wall())
-    and ((edge.after.column == edge.before.column + 1 and edge.after.row == edge.before.row)
-      or (edge.after.row == edge.before.row + 1 and edge.after.column == edge.before.column))
-  claim edges.count_of(edge) == Int(is_side)
 }
 
 // Both are counted in sides of a door.
