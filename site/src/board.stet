@@ -1,5 +1,6 @@
 // The wall while a puzzle is being played, with the stencils over it.
 import ./cutouts { Cutout, LaidStencil }
+import ./edges { Edge }
 import ./grip { Grip }
 import ./lockers { Lockers, point_of }
 import ./paths { unit }
@@ -7,6 +8,7 @@ import ./picture { Picture }
 import ./preferences
 import ./session { session }
 import ./students { student_at }
+import ./tracing { Fit }
 
 pub view Board(play: session) {
   // The chosen stencil is drawn last, so that all of its outline shows.
@@ -35,10 +37,25 @@ pub view Board(play: session) {
         />
       }
     }
+    if preferences.shows_trace { <Trace traced={play.traced} fit={play.fit}/> }
     if play.held is some(held) and held.is_drag {
       <Carried held={held} has_landed={play.shown.pieces[held.index].is_laid}/>
     }
   </Lockers>
+}
+
+view Trace(traced: [Edge], fit: Fit?) {
+  live path = paths.lines(traced)
+
+  <g class="trace">
+    <path class="backing" d={@path}/>
+    <path class="dashes" d={@path}/>
+    if fit is some(it) {
+      lit = paths.lines(it.on_trace)
+      <path class="backing lit-up" d={lit}/>
+      <path class="glow" d={lit}/>
+    }
+  </g>
 }
 
 // Over the wall this fades, so that the doors and the snapped outline are what stand out.

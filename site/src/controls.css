@@ -2,7 +2,7 @@
 .tools button { background: var(--paper); }
 
 /* This has room for "Unpin", so that a press doesn't shift the other tools. */
-.pin span { min-width: 2.8em; }
+.pin span { min-width: 2.7em; text-align: start; }
 
 @media (max-width: 40rem) {
   .tools { gap: 0.25rem; }

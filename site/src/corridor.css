@@ -31,7 +31,7 @@
 }
 
 .wall { grid-area: wall; align-self: end; z-index: 1; }
-.panel { grid-area: panel; padding-bottom: 0.75rem; }
+.panel { grid-area: panel; padding-bottom: 0.3rem; }
 
 .floor {
   grid-area: floor;
@@ -56,7 +56,7 @@
   .poster { margin-block: 0.5rem; padding: 0.5rem; }
   .poster::before { display: none; }
   .wall { justify-self: center; }
-  .panel { padding-top: 0.5rem; }
+  .panel { padding-block: 0.5rem 0.75rem; }
 
   .floor {
     gap: 0.25rem;

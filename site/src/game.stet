@@ -40,6 +40,10 @@ pub fn Game.laid(self) -> List<Stencil> {
   @pieces.filter(piece => piece.is_laid).map(piece => piece.stencil)
 }
 
+pub fn Game.pinned(self) -> List<Stencil> {
+  @pieces.filter(piece => piece.is_pinned).map(piece => piece.stencil)
+}
+
 pub fn Game.wall(self) -> Picture {
   claim every door in 0..door_count { result.has(door) == (laid_over(@pieces, door) % 2 == 1) }
 

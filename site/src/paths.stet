@@ -1,10 +1,19 @@
 // SVG paths for sets of squares. A square is `unit` wide.
+import ./edges { Edge }
 import ./picture { Square }
 
 pub const unit = 100
 
 pub fn fill(squares: [Square]) -> Text {
   squares.map(it => "M{it.column * unit} {it.row * unit}h{unit}v{unit}h-{unit}z").join("")
+}
+
+// A line along each of the edges, between the doors.
+pub fn lines(sides: [Edge]) -> Text {
+  sides.map(edge => {
+    direction = if edge.before.row == edge.after.row { "v" } else { "h" }
+    "M{edge.after.column * unit} {edge.after.row * unit}{direction}{unit}"
+  }).join("")
 }
 
 // A line that runs `inset` inside the edge of the squares, with a segment for each exposed side.

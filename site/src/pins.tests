@@ -247,6 +247,7 @@ test "of twins on one place, a pinned one has first claim to it, and then the ea
 test "on a narrow phone, the tools are whole, and the cards tell waiting, laid and pinned apart" {
   tab = open_tab("/puzzles/24")
   tab.resize(320, 640)
+  tab.click("Trace what's left")
   take_hints(tab, 4)
   press_keys(tab, "n up n up")
   expect not tab.overflows_horizontally(css("html, main, .tools, .tools button"))

@@ -9,6 +9,7 @@ import ./help { Help }
 import ./preferences
 import ./puzzles { Puzzle }
 import ./session { session }
+import ./students { student_at }
 import ./tray { Tray }
 import ./victory { Victory }
 
@@ -57,13 +58,25 @@ view Solving(play: session, children: view()) {
       <Aids/>
     }
     view floor() {
-      <p id="standing" role="status">{standing(play.shown)}</p>
+      <div class="readings">
+        <p id="standing" role="status">{standing(play.shown)}</p>
+        if preferences.shows_trace { <TraceLength play={play}/> }
+      </div>
       <Toolbar play={play}/>
       <p id="notice" role="status">
         if not play.notice.is_empty() { <span>{play.notice}</span> }
       </p>
     }
   </Corridor>
+}
+
+view TraceLength(play: session) {
+  <p id="trace-length" role="status">
+    "Trace: {play.traced.size} sides"
+    if play.fit is some(fit) {
+      " · {fit.on_trace.size} of {student_at(play.chosen).first_name}'s {fit.sides} lie on it"
+    }
+  </p>
 }
 
 view Aids() {
@@ -78,6 +91,15 @@ view Aids() {
         on.change={preferences.show_dots(checked)}
       />
       "Dot the wrong doors"
+    </label>
+    <label>
+      <input
+        type="checkbox"
+        role="switch"
+        checked={preferences.shows_trace}
+        on.change={preferences.show_trace(checked)}
+      />
+      "Trace what's left"
     </label>
     <button class="link" on.click={@shows_help = true}>"How to play"</button>
   </div>

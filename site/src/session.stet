@@ -8,6 +8,7 @@ import ./puzzles { Puzzle }
 import ./sounds
 import ./stencil { Pose }
 import ./students { student_at }
+import ./tracing { fit_of, trace_of }
 
 pub helper session(puzzle: Puzzle) {
   // Every tab plays the same attempt. This is its record as this tab last saved it or took it in.
@@ -36,6 +37,9 @@ pub helper session(puzzle: Puzzle) {
 
   // The wall shows what letting go would do, but the game doesn't change until then.
   pub live shown = previewed(@game, @held)
+
+  pub live traced = trace_of(@game)
+  pub live fit = fit_of(@shown.pieces[@chosen], @traced)
 
   pub live is_won = @game.is_won()
   pub live can_undo = @history.can_undo()
