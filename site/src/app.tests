@@ -161,3 +161,14 @@ test "no click that stays on a puzzle takes its keys away" {
     tab.focus("{chosen[0]}'s stencil")
   }
 }
+
+test "How to play and the seventh puzzle's tip explain pins and the trace" {
+  tab = open_tab("/puzzles/7")
+  tab.click("How to play")
+  for place in [css(".tip"), css(".help")] {
+    expect tab.has_text(place, "Pin ") and tab.has_text(place, "Trace what's left")
+  }
+
+  tab.click(css("summary"))
+  expect tab.is_visible("Pin or unpin it")
+}

@@ -1,4 +1,4 @@
-// How to play: a dialog with the rules, and a tip on the first few posters.
+// How to play: a dialog with the rules, and a tip on some of the first posters.
 import widgets/dialog
 import widgets/shortcuts
 import ./controls { commands }
@@ -14,6 +14,7 @@ pub table tip_for(puzzle_number: Int) -> Str {
   2    => "A dot marks a door that's still wrong. Lay one stencil well, and the dots show what's left for the others."
   3    => "Two stencils over a door cancel. A third opens it again."
   4    => "Where two outlines run together they vanish, so a stencil's shape can hide."
+  7    => "Sure of a stencil? Pin it, and it stays put. Turn on “Trace what's left” to see the outline that the others must make."
   else => ""
 }
 
@@ -41,7 +42,13 @@ pub view Help(on.close) {
       <p>
         "Drag a stencil on or off the wall. Tap one to choose it, and tap the chosen one to turn it. A dot marks each door that's still wrong."
       </p>
-      <p>"A hint puts one stencil in its place. Solve a puzzle without any for a gold star."</p>
+      <p>
+        <strong>"Pin"</strong>
+        " a stencil that you're sure of. It still flips its doors, but nothing moves it until you unpin it. "
+        <strong>"Trace what's left"</strong>
+        " outlines the doors that would be wrong with only the pinned stencils laid, and lights up the chosen stencil's sides that lie on it. Neither costs the star."
+      </p>
+      <p>"A hint pins one stencil in its place, or unpins one that's out of place. Solve a puzzle without any for a gold star."</p>
       <details><summary>"Keys"</summary><shortcuts.Sheet commands={commands()}/></details>
       <button class="primary" on.click={on.close()}>"Got it"</button>
     </div>
