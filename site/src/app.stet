@@ -1,5 +1,6 @@
 // The page's frame, and the screen that each address shows.
 import icons { Icon }
+import router
 import widgets/toasts
 import ./gallery { Gallery }
 import ./help { tip_for }
@@ -19,11 +20,25 @@ claim before hints.next_hint(_) { progress.save_hint called }
 // No note goes around the function that checks the Sound switch.
 claim never uses Speaker.play except [sounds.strike]
 
+// The puzzle that "/" is showing, or last showed.
+var home_puzzle: Puzzle? = none
+
 view School(children: view()) {
+  // A link to the address that's open does nothing, so from a solved puzzle at "/" it names the
+  // next.
+  live is_home_solved = router.segments().is_empty()
+    and @home_puzzle is some(puzzle)
+    and progress.record_of(puzzle).mark != :unsolved
+
   <div class="school">
     // A click here leaves the focus where it was, so that the game still hears its keys.
     <header on.mousedown.prevent={}>
-      <a class="name" href="/">"Open, " <span>"Shut,"</span> " Open"</a>
+      <a
+        class="name"
+        href={if @is_home_solved { "/puzzles/{progress.next_number()}" } else { "/" }}
+      >
+        "Open, " <span>"Shut,"</span> " Open"
+      </a>
       <nav>
         <a href="/puzzles" aria-label="Puzzles">
           <Icon name={icons.layout_grid}/><span>"Puzzles"</span>
@@ -48,6 +63,8 @@ view School(children: view()) {
 view Page() at "/" in School {
   // This is a var so that a win doesn't whisk the puzzle away.
   var number = progress.next_number()
+
+  task tell_the_header { @home_puzzle = yearbook[@number - 1] }
 
   <title>"Open, Shut, Open"</title>
   <Numbered number={@number}/>

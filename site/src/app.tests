@@ -1,5 +1,5 @@
 import test_tabs { css, open_tab }
-import ./player { dotted_lockers, eye, open_lockers, press_keys, take_hints }
+import ./player { dotted_lockers, eye, eye_keys, open_lockers, press_keys, take_hints }
 
 with test_tabs
 
@@ -171,4 +171,26 @@ test "How to play and the seventh puzzle's tip explain pins and the trace" {
 
   tab.click(css("summary"))
   expect tab.is_visible("Pin or unpin it")
+}
+
+test "after a win on the first screen, the game's name leads to the next unsolved puzzle" {
+  tab = open_tab("/")
+  take_hints(open_tab("/puzzles/3"), 3)
+  press_keys(tab, eye_keys)
+  if each(false, true) { tab.click("Play again") }
+  tab.click("Open, Shut, Open")
+  expect tab.is_visible("Puzzle 2 of 24")
+  tab.press("up")
+  expect open_lockers(tab).size == 21
+  tab.visit("/")
+  take_hints(tab, 3)
+  tab.click("Open, Shut, Open")
+  expect tab.is_visible("Puzzle 4 of 24")
+}
+
+test "before a win on the first screen, the game's name leaves the steps to undo" {
+  tab = open_tab("/")
+  tab.press("up")
+  tab.click("Open, Shut, Open")
+  expect tab.address() == "/" and tab.is_enabled("Undo")
 }

@@ -49,6 +49,9 @@ test "once every puzzle is solved, the first screen has the last" {
   tab.store(:local, "progress", `{"records":{` + records.join(",") + `}}`)
   tab.visit("/")
   expect tab.is_visible("Puzzle 24 of 24")
+  take_hints(tab, 8)
+  tab.click("Open, Shut, Open")
+  expect tab.is_visible("Puzzle 24 of 24") and open_lockers(tab) == []
 }
 
 test "a hint still counts after Clear and a reload, but not in a new game" {
