@@ -41,6 +41,11 @@ pub fn Game.laid(self) -> List<Stencil> {
 }
 
 pub fn Game.pinned(self) -> List<Stencil> {
+  claim every door in 0..door_count {
+    layers_over(result, door)
+      == @pieces.count(piece => piece.is_pinned and piece.stencil.covers(door))
+  }
+
   @pieces.filter(piece => piece.is_pinned).map(piece => piece.stencil)
 }
 
@@ -132,6 +137,17 @@ pub fn Game.unpin(edit self, index: Size) {
   claim changes_only(index, old self, self)
 
   @pieces[index].is_pinned = false
+}
+
+// Two games that differ only in their pins have the same doors open, and both win or neither does.
+pub proof fn pins_flip_nothing(one: Game, other: Game, door: Door) {
+  require one.solution == other.solution
+  require every index, piece in one.pieces {
+    other.pieces[index] == Piece { ..piece, is_pinned: other.pieces[index].is_pinned }
+  }
+
+  claim one.wall().has(door) == other.wall().has(door)
+  claim one.is_won() == other.is_won()
 }
 
 // Every stencil that isn't pinned goes back to how it started.

@@ -48,7 +48,9 @@ pub view Help(on.close) {
         <strong>"Trace what's left"</strong>
         " outlines the doors that would be wrong with only the pinned stencils laid, and lights up the chosen stencil's sides that lie on it. Neither costs the star."
       </p>
-      <p>"A hint pins one stencil in its place, or unpins one that's out of place. Solve a puzzle without any for a gold star."</p>
+      <p>
+        "A hint pins one stencil in its place, or unpins one that's out of place. Solve a puzzle without any for a gold star."
+      </p>
       <details><summary>"Keys"</summary><shortcuts.Sheet commands={commands()}/></details>
       <button class="primary" on.click={on.close()}>"Got it"</button>
     </div>

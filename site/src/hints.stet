@@ -18,14 +18,24 @@ pub fn next_hint(game: Game) -> Hint? {
     }
   }
 
-  // Pinned stencils have first claim to a place, and are the first to be put right.
+  // Nothing is laid while a pinned stencil is off every place in the known solution.
+  claim every piece in game.pieces {
+    if piece.is_pinned and not is_on_a_place(piece.stencil, game.solution) {
+      result is some(hint) and hint.advice is :unpin
+    }
+  }
+
+  // Pinned stencils have first claim to a place.
   indexes = List.filled_by(game.pieces.size, index => index)
   claimants = indexes.sorted_by(index => not game.pieces[index].is_pinned)
 
   var vacant = copy game.solution
   var misplaced = List<Size>()
-  for index in claimants {
+  for at, index in claimants {
     invariant every goal in vacant { game.solution.has(goal) }
+    invariant every done in claimants[..at] {
+      misplaced.has(done) or is_on_a_place(game.pieces[done].stencil, game.solution)
+    }
 
     piece = game.pieces[index]
     covered = piece.stencil.footprint()
@@ -36,10 +46,17 @@ pub fn next_hint(game: Game) -> Hint? {
     }
   }
 
+  if misplaced.first_where(index => game.pieces[index].is_pinned) is some(index) {
+    return Hint { index, advice: :unpin }
+  }
+
   index = try misplaced.first()
-  if game.pieces[index].is_pinned { return Hint { index, advice: :unpin } }
   poses = vacant.filter_map(goal => pose_matching(game.pieces[index].stencil, goal))
   Hint { index, advice: :pin_at(poses.first() else panic("every stencil has a place")) }
+}
+
+spec fn is_on_a_place(stencil: Stencil, solution: [Stencil]) -> Bool {
+  any goal in solution { goal.footprint() == stencil.footprint() }
 }
 
 pub fn Hint.carry_out(self, edit game: Game) {

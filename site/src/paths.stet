@@ -10,10 +10,12 @@ pub fn fill(squares: [Square]) -> Text {
 
 // A line along each of the edges, between the doors.
 pub fn lines(sides: [Edge]) -> Text {
-  sides.map(edge => {
-    direction = if edge.before.row == edge.after.row { "v" } else { "h" }
-    "M{edge.after.column * unit} {edge.after.row * unit}{direction}{unit}"
-  }).join("")
+  sides
+    .map(edge => {
+      direction = if edge.before.row == edge.after.row { "v" } else { "h" }
+      "M{edge.after.column * unit} {edge.after.row * unit}{direction}{unit}"
+    })
+    .join("")
 }
 
 // A line that runs `inset` inside the edge of the squares, with a segment for each exposed side.

@@ -2,7 +2,7 @@
 import ./edges { Edge, edges, outline_length, runs_along }
 import ./game { Game, Piece }
 import ./picture { Square }
-import ./wall { open_doors }
+import ./wall { layers_over, open_doors }
 
 pub fn trace_of(game: Game) -> List<Edge> {
   claim result == edges.filter(edge => is_left(game, edge.before) != is_left(game, edge.after))
@@ -14,7 +14,14 @@ pub fn trace_of(game: Game) -> List<Edge> {
 // There's a door here, and it would be wrong if only the pinned stencils were laid.
 spec fn is_left(game: Game, square: Square) -> Bool {
   square.door() is some(door)
-    and game.target().has(door) != (game.pinned().count(stencil => stencil.covers(door)) % 2 == 1)
+    and game.target().has(door) != (layers_over(game.pinned(), door) % 2 == 1)
+}
+
+// The trace gives nothing away: it's the same whatever the known solution is, and wherever the
+// unpinned stencils are.
+pub proof fn trace_needs_only_picture_and_pins(one: Game, other: Game) {
+  require one.target() == other.target() and one.pinned() == other.pinned()
+  claim trace_of(one) == trace_of(other)
 }
 
 // How many sides a stencil has, and those of them that lie on the trace.
