@@ -1,5 +1,5 @@
 // A press on a stencil, from when the pointer goes down until it lifts.
-import ./game { Game, changes_only }
+import ./game { Game, Piece, changes_only }
 import ./picture { Square, side }
 import ./stencil { Pose, Stencil }
 
@@ -37,7 +37,9 @@ fn centered(stencil: Stencil, middle: Point) -> Pose {
 // any that are pinned.
 pub fn stencil_under(game: Game, chosen: Size, point: Point) -> Size? {
   claim if result is some(index) {
-    index < game.pieces.size and not game.pieces[index].is_pinned
+    index < game.pieces.size and can_be_taken(game.pieces[index], point.square())
+  } else {
+    every piece in game.pieces { not can_be_taken(piece, point.square()) }
   }
 
   var found = List<Size>()
@@ -50,6 +52,10 @@ pub fn stencil_under(game: Game, chosen: Size, point: Point) -> Size? {
   if not found.has(chosen) { return smallest }
   (inner, outer) = (game.pieces[smallest].stencil.squares(), game.pieces[chosen].stencil.squares())
   if inner.size < outer.size and inner.all(square => outer.has(square)) { smallest } else { chosen }
+}
+
+spec fn can_be_taken(piece: Piece, square: Square) -> Bool {
+  piece.is_laid and not piece.is_pinned and piece.stencil.squares().has(square)
 }
 
 pub type Grip {

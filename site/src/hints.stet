@@ -1,5 +1,6 @@
 // A hint pins one stencil where the known solution has it, or unpins one that's elsewhere.
 import ./game { Game, Piece, changes_only }
+import ./picture { door_count }
 import ./stencil { Pose, Stencil }
 
 pub type Advice = unpin | pin_at(Pose)
@@ -56,7 +57,9 @@ pub fn next_hint(game: Game) -> Hint? {
 }
 
 spec fn is_on_a_place(stencil: Stencil, solution: [Stencil]) -> Bool {
-  any goal in solution { goal.footprint() == stencil.footprint() }
+  any goal in solution {
+    every door in 0..door_count { goal.covers(door) == stencil.covers(door) }
+  }
 }
 
 pub fn Hint.carry_out(self, edit game: Game) {

@@ -25,7 +25,11 @@ pub type Picture { doors: List<Bool> }
   claim @doors.size == door_count
 
 pub fn Picture.of(has: pure fn(Door) -> Bool) -> Picture {
-  Picture { doors: List.filled_by(door_count, door => has(door)) }
+  // With `List.filled_by`, the prover loses the list's size when it proves `next_hint`.
+  var doors = List.filled(door_count, false)
+  for door in 0..door_count { doors[door] = has(door) }
+
+  Picture { doors }
 }
 
 pub fn Picture.blank() -> Picture { Picture.of(_ => false) }
