@@ -206,7 +206,6 @@ pub fn Game.solved(self) -> Game {
 
   var game = self
   for index, goal in @solution {
-    invariant game.solution == @solution
     invariant every done in 0..index {
       game.pieces[done].is_laid and game.pieces[done].stencil == @solution[done]
     }
