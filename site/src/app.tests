@@ -137,28 +137,16 @@ test "the keys work after a click on the game's name, on the first screen" {
 
 test "no click that stays on a puzzle takes its keys away" {
   tab = open_tab("/")
-  press_keys(tab, "n n up up ctrl+z")
-  tools: List<Text> = [
-    "Redo",
-    "Undo",
-    "Take off",
-    "Hint",
-    "Unpin",
-    "Turn",
-    "Pin",
-    "Unpin",
-    "Clear",
-    "Dot the wrong doors",
-  ]
+  press_keys(tab, "up n up n up up ctrl+z")
+  tools: List<Text> = ["Redo", "Undo", "Turn", "Pin", "Take off", "Clear", "Hint"]
+  switches: List<Text> = ["Dot the wrong doors", "Trace what's left"]
   scenery: List<Text> = [css("header"), css("#wall"), css(".poster")]
-  for target in tools + scenery + ["Ben's stencil", "Sound", "Open, Shut, Open"] {
+  for target in tools + switches + scenery + ["Ben's stencil", "Sound", "Open, Shut, Open"] {
     tab.click(target)
     chosen = tab.texts(css(".holder[aria-current]"))
     tab.press("n")
     expect tab.texts(css(".holder[aria-current]")) != chosen
-
-    // N would skip a pinned stencil on the way back.
-    tab.focus("{chosen[0]}'s stencil")
+    press_keys(tab, "n n")
   }
 }
 

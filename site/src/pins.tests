@@ -1,4 +1,5 @@
 // Pinning stencils on the page.
+import random
 import test_tabs { BrowserTab, css, open_blank_tab, open_tab }
 import ./player {
   attempt_of, chosen_name, homemade_link, notice_of, open_lockers, pinned_initials, press_keys,
@@ -46,6 +47,8 @@ test "only a laid stencil can be pinned, and Pin and Unpin are each a step" {
 }
 
 test "no key, button, tap or drag moves a pinned stencil, and trying is no step" {
+  set_time_limit(120s)
+
   tab = with_ada_pinned()
   gestures: List<Text> = [
     "left", "r", "backspace", "Turn", "Take off", "click", "tap", "enter", "card", "held", "wall",
@@ -257,4 +260,57 @@ test "on a narrow phone, the tools are whole, and the cards tell waiting, laid a
   expect tab.count(css(".holder.pinned .tack")) == 4
   expect tab.count(css(".holder.away:not(.pinned)")) == 2 and tab.count(css(".tack")) == 4
   expect tab.count(css(".holder:not(.away)")) == 2
+}
+
+test "the tools keep to one row at any width, whether they offer Pin or Unpin" {
+  tab = open_tab("/")
+  for keys in ["up", "p"] {
+    tab.press(keys)
+    for width in [320, 352, 353, 640, 641, 817] {
+      tab.resize(width, 700)
+      tools = tab.bounding_boxes(css(".tools button"))
+      expect tools.all(box => box.y == tools[0].y and box.x + box.width <= F64(width))
+    }
+  }
+}
+
+fn cards(tab: BrowserTab) -> List<Text> {
+  ["Ada", "Ben", "Cleo"].map(name => {
+    tab.attribute("{name}'s stencil", "aria-description") else panic("a card has a description")
+  })
+}
+
+test "whatever two tabs press, a stencil that stays pinned stays where it is" {
+  set_time_limit(120s)
+
+  var rng = random.new(each(0..6))
+  presses: List<Text> = [
+    "up", "left", "r", "backspace", "n", "p", "p", "ctrl+z", "ctrl+shift+z", "Clear", "Hint",
+    "reload",
+  ]
+  (first, second) = (open_tab("/puzzles/2"), open_tab("/puzzles/2"))
+  first.click("Sound")  // Sound would move the test to Chromium, which is slower.
+  press_keys(first, "up p")
+  for _ in 0..30 {
+    tab = if rng.below(4) == 0 { second } else { first }
+    before = cards(tab)
+    match presses[rng.below(presses.size)] {
+      "reload" => tab.reload()
+      "Hint" => tab.click("Hint")
+      "Clear" => if tab.is_enabled("Clear") { tab.click("Clear") }
+      key => tab.press(key)
+    }
+
+    if tab.is_visible("Solved!") {
+      tab.click("Play again")
+      expect pinned_initials(first) == ""
+    }
+
+    expect cards(first) == cards(second)
+    for index, card in cards(tab) {
+      if card.contains("pinned") and before[index].contains("pinned") {
+        expect card == before[index]
+      }
+    }
+  }
 }

@@ -1,4 +1,4 @@
-import test_tabs { BrowserTab, css, open_tab }
+import test_tabs { BrowserTab, css, open_blank_tab, open_tab }
 import ./player { attempt_of, homemade_link, notice_of, press_keys, take_hints }
 import ./samples { stencil_of }
 
@@ -107,4 +107,11 @@ test "the wall, the trace's line and all eight stencils fit on the screen togeth
   if width == 1280 {
     expect tab.bounding_box(css(".school")).height <= F64(height)
   }
+}
+
+test "choices that were saved before the trace are kept, and leave it off" {
+  tab = open_blank_tab()
+  tab.store(:local, "preferences", `{"shows_dots":false,"has_sound":true}`)
+  tab.visit("/")
+  expect not tab.is_checked("Dot the wrong doors") and not tab.is_checked(switch)
 }
