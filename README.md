@@ -91,15 +91,18 @@ what the page draws, or that a handler passes these rules the right values.
 |-|-|-|
 | A door is open exactly when an odd number of laid stencils cover it, in any order. | | wall, game |
 | A stencil covers just the doors that it was cut from. Wherever it's put, all of it is on the wall, pushed back no further than it has to be, and its squares stay as far apart as they were cut. | | stencil |
-| A turn is a quarter clockwise, never mirrors, and leaves the stencil on or off the wall as it was. | Turning about the middle is only tested. | stencil, game |
+| A turn of an unpinned stencil is a quarter clockwise, never mirrors, and leaves the stencil on or off the wall as it was. | Turning about the middle is only tested. | stencil, game |
 | Laying, turning, taking off or dropping a stencil changes no other, and no move adds, loses or reshapes one. | Where a drag lands is only tested. | game, grip |
 | A game is won exactly when every stencil is laid and every door matches the known solution's. The wrong doors are just those that don't match. | That a drag only wins once it's let go is only tested. | game |
 | Every game can be won, from any position. | | game |
-| A hint puts a stencil over just the doors of one in the known solution. | That there's always a hint, and that hints lead to a win, are only tested. | hints |
-| Every side of every door is counted once, and along each the outlines cancel two at a time. The percentage is that share, rounded down, and the grades start at exactly 30, 45 and 60%. | | difficulty |
+| Only a laid stencil is pinned, and no move shifts, turns or takes off a pinned one. Pin and Unpin change nothing else. Pins never change which doors are open, or whether a game is won. | Undo, Redo and catching up with another tab put back a whole wall, and are only tested. | game |
+| Clear leaves the pinned stencils, and puts the rest back as they started. The search that N and Clear use skips just the pinned stencils, unless all are. A press on the wall finds a stencil exactly when an unpinned one lies there, and it's such a one. | Which of several it takes is only tested. | game, grip |
+| A hint either unpins a pinned stencil and moves nothing, or puts an unpinned one over just the doors of one in the known solution and pins it. It changes no other. If a pinned stencil is on none of the known places, the hint unpins. | Which stencil it picks, that it leaves a rightly pinned one alone, which twin has a place, that there's always a hint, and that two for each stencil win, are only tested. | hints |
+| The trace is just the sides that have, on one side only, a door that would be wrong with only the pinned stencils laid. It's the same for any two games with the same picture and pinned stencils. A stencil's sides, and those on the trace, are counted exactly when it's laid and unpinned, and both counts are right. | | tracing, edges |
+| Every side of every door is counted once, and along each the outlines cancel two at a time. The percentage is that share, rounded down, and the grades start at exactly 30, 45 and 60%. | | edges, difficulty |
 | In the run, each student has a turn, in order, and flips just their own doors, from left to right, on top of what the others left. The last leaves the picture. A new order has the same students and stencils. | Keeping time is only tested. | parade, victory |
 | Only a win earns a mark, and a mark never falls. A hint on record stays until a win, and that win earns a star exactly when there's none. No handler works out a hint without first calling `save_hint`. | That this reaches the right puzzle's record is only tested. | record, app |
-| An unfinished wall is resumed from its record just as it was left, and a won one starts afresh. A saved wall that was edited by hand can't put a stencil over an edge. | Writing the record to the browser's storage and reading it back are only tested. | record |
+| An unfinished wall is resumed from its record just as it was left, pins and all, and a won one starts afresh. A saved wall that was edited by hand can't put a stencil over an edge. | Writing the record to the browser's storage and reading it back are only tested. | record |
 | A link's code gives back the stencils that were put in it, over the same doors. Two links only have the same id, which walls and marks are saved under, if they hold the same stencils. | The title and the rest of the address are only tested. | links, puzzles |
 | In the workshop, undoing a step gives back the drawing and the cut from before it. Undo and then Redo leave the same drawing and cut, and a cut that was offered still is. Neither changes the title. Undoing a cut leaves the drawing, and sets the slider to the earlier cut's number of stencils. | The order of the steps, what counts as one, and catching up with another tab are only tested. | project |
 | Clear keeps the drawing and the cut that was offered, and Undo leaves them kept. Bring it back is there exactly when something is kept and the easel is blank, and it restores both. | That they outlast a reload is only tested. | project |
@@ -114,10 +117,10 @@ offers a saved one. That the cutter finds some is only tested.
 
 That each of the 24 puzzles makes the picture beside it in site/src/puzzles.txt, and has an id of its
 own. So is all that the page draws and does: dragging, touch, keys, undo, saving, the yearbook, the
-poster's mark, the line under "Solved!", the workshop, and fitting on small screens. Rule 6 is
-tested by examples, and by random moves in two tabs. Rules 9 to 11 are tested by examples, and by
-random presses against a plain model. A test can't lose a release or leave the window, so those
-tests fire the events that Chromium sends then.
+poster's mark, the line under "Solved!", the cards, the trace's lines, the title's link, the
+workshop, and fitting on small screens. Rules 6 and 15 are tested by examples, and by random moves in
+two tabs. Rules 9 to 11 and 17 are tested by examples, and at random against a plain model. A test
+can't lose a release or leave the window, so those tests fire the events that Chromium sends then.
 
 Rule 14 is tested with a stand-in for the speaker, which hears each note. Other tests run the real
 one, but none can hear what comes out of it.
@@ -127,4 +130,5 @@ one, but none can hear what comes out of it.
 The page uses the look, icons, dialog, toasts, shortcuts and extra/undo. It leaves extra/sortable,
 which reorders lists, since a stencil is dropped anywhere on a grid. It leaves tabs, so that the
 whole yearbook shows at once, and tooltips, since the tools only lose their words at a phone's
-width, where there's no pointer to rest on them.
+width, where there's no pointer to rest on them. What's said about a pin goes in a line by the tools,
+and not in a toast, which would pile up under a held key, cover a phone's tray and outlast the pin.
