@@ -6,7 +6,8 @@ past one at a time as the picture appears.
 
 - Drag a stencil on or off the wall. Tap one to choose it, and tap the chosen one to turn it.
 - By keyboard, N chooses the next stencil, the arrows lay and move it, R turns it, Backspace takes
-  it off, P pins it, and Ctrl+Z undoes.
+  it off, P pins it, and Ctrl+Z undoes. Shift with an arrow slides the laid stencils together, and
+  leaves any that are pinned.
 - A dot marks each door that's still wrong. Pin the stencils that you're sure of, and the trace
   outlines what's left for the others. A hint lays and pins one stencil, or unpins one that's out of
   place, and costs that attempt's star.
@@ -74,6 +75,14 @@ It's written in Stet, whose pages are experimental. It has only been tried in Ch
     that lie on the trace light up and are counted, and both follow a drag. The switch is off at
     first, and remembered. Pins and the trace don't cost the star, and neither shows after a win.
 19. The title's link leads to the first unsolved puzzle, or to the last if they're all solved.
+20. A slide takes every laid stencil that isn't pinned the same one locker, whichever is chosen, and
+    the choice stays. None turns, and none is laid or taken off. It's one move, and one step to undo.
+    If it would take any over the wall's edge, nothing moves, and it says that there's no room, until
+    the next move or choice. That's no step, but it ends a drag. With nothing laid, it does nothing
+    and says nothing, and a drag goes on.
+21. Rule 15 holds in a slide: pinned stencils stay, and never block the others. If every laid stencil
+    is pinned, a slide counts as trying to move the chosen one, or the first if that one isn't laid.
+22. The trace never hides a stencil's outline. While it's on, the outlines run beside it.
 
 ## Limits
 
