@@ -6,6 +6,8 @@ import ./wall { layers_over, open_doors }
 // A stencil keeps its pose while it's off the wall, in its student's hands.
 pub data Piece { stencil: Stencil, is_laid: Bool = false, is_pinned: Bool = false }
 
+pub fn Piece.slides(self) -> Bool { @is_laid and not @is_pinned }
+
 pub type Game { pub readonly solution: List<Stencil>, pub readonly pieces: List<Piece> }
   // No move adds a stencil, loses one or changes its shape.
   claim @pieces.size == @solution.size
@@ -120,6 +122,19 @@ pub fn Game.turn(edit self, index: Size) {
 
   if @pieces[index].is_pinned { return }
   @pieces[index].stencil = @pieces[index].stencil.turned()
+}
+
+pub fn Game.has_room_to_slide(self, across: Int, down: Int) -> Bool {
+  @pieces.all(piece => not piece.slides() or piece.stencil.has_room(across, down))
+}
+
+// Moves the laid stencils that aren't pinned, all together or not at all.
+pub fn Game.slide(edit self, across: Int, down: Int) {
+  if not @has_room_to_slide(across, down) { return }
+  @pieces = @pieces.map(piece => {
+    if not piece.slides() { return piece }
+    Piece { ..piece, stencil: piece.stencil.posed(piece.stencil.pose.shifted(across, down)) }
+  })
 }
 
 // This does nothing to a stencil that's off the wall.

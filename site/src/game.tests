@@ -1,3 +1,4 @@
+import ./picture { Square }
 import ./samples { Sketch, stencil_of }
 
 // Two bars overlap in the middle, which leaves "#..#".
@@ -62,4 +63,55 @@ test "only a laid stencil can be pinned, and it counts toward the win" {
   game.pin(0)
   game.lay(1, Pose { column: 1 })
   expect game.is_won()
+}
+
+test "a slide moves the laid stencils together, or not at all" {
+  var game = two_bars().solved()
+  game.slide(6, 1)
+  expect game.wall() == Picture.drawn(["", "......#..#"])
+  before = copy game
+  game.slide(1, 0)  // Only the first bar has room.
+  expect game == before and not game.has_room_to_slide(1, 0)
+}
+
+test "a slide leaves a stencil that's pinned or off the wall, and needs no room for it" {
+  var game = two_bars().solved()
+  if each(false, true) { game.pin(0) } else { game.take_back(0) }
+  left_behind = copy game.pieces[0]
+  game.slide(-1, 0)
+  expect game.pieces[0] == left_behind and game.pieces[1].stencil.pose == Pose {}
+}
+
+type Standing = waiting | laid | pinned
+
+// Generated sketches span most of the wall, so these small shapes give slides some room.
+const small_shapes: List<Stencil> = [
+  stencil_of(["#"]),
+  stencil_of(["###", "#.."]),
+  stencil_of(["#...#", ".#..."]),
+]
+
+test "a slide does what moving each square by hand would" (
+  placings: List<(u8, u8, u8, u8, Standing)>,
+) {
+  (across, down) = each((-1, 0), (1, 0), (0, -1), (0, 1))
+  var game = Game(placings.map(it => small_shapes[Int(it.0) % small_shapes.size]))
+  for index, (_, turns, column, row, standing) in placings {
+    game.lay(index, Pose { turns: Int(turns) % 4, column: Int(column) % 10, row: Int(row) % 10 })
+    if standing == :waiting { game.take_back(index) }
+    if standing == :pinned { game.pin(index) }
+  }
+
+  before = game.pieces.map(piece => piece.stencil.squares())
+  var wanted = copy before, has_room = true
+  for index, placing in placings {
+    if placing.4 != :laid { continue }
+    wanted[index] =
+      before[index].map(it => Square { column: it.column + across, row: it.row + down })
+    if not wanted[index].all(square => square.is_on_wall()) { has_room = false }
+  }
+
+  expect game.has_room_to_slide(across, down) == has_room
+  game.slide(across, down)
+  expect game.pieces.map(piece => piece.stencil.squares()) == if has_room { wanted } else { before }
 }

@@ -6,7 +6,6 @@ import ./hints { next_hint }
 import ./progress
 import ./puzzles { Puzzle }
 import ./sounds
-import ./stencil { Pose }
 import ./students { student_at }
 import ./tracing { fit_of, trace_of }
 
@@ -129,7 +128,7 @@ pub helper session(puzzle: Puzzle) {
   pub fn nudge(across: Int, down: Int) {
     piece = @game.pieces[@chosen]
     pose = piece.stencil.pose
-    moved = Pose { ..pose, column: pose.column + across, row: pose.row + down }
+    moved = pose.shifted(across, down)
     move_chosen((edit it, index) => it.lay(index, if piece.is_laid { moved } else { pose }))
   }
 

@@ -20,6 +20,10 @@ pub type Shape {
 pub data Pose { turns: Turns = 0, column: Int = 0, row: Int = 0 }
 Pose is Json
 
+pub fn Pose.shifted(self, across: Int, down: Int) -> Pose {
+  Pose { ..self, column: @column + across, row: @row + down }
+}
+
 pub fn Shape.width_after(self, turns: Turns) -> Span {
   if turns % 2 == 0 { @width } else { @height }
 }
@@ -86,6 +90,12 @@ pub fn Stencil.posed(self, pose: Pose) -> Stencil {
   column = pose.column.clamp(0, side - @shape.width_after(pose.turns))
   row = pose.row.clamp(0, side - @shape.height_after(pose.turns))
   Stencil { shape: copy @shape, pose: Pose { turns: pose.turns, column, row } }
+}
+
+// Whether it can go that far without being pushed back from an edge.
+pub fn Stencil.has_room(self, across: Int, down: Int) -> Bool {
+  pose = @pose.shifted(across, down)
+  @posed(pose).pose == pose
 }
 
 // Turns it about its middle. Halves round toward zero, so that repeated turns don't drift.
