@@ -3,7 +3,22 @@ import icons { Icon }
 import widgets/shortcuts { Command }
 import ./session { session }
 
-pub type Action = next | left | right | up | down | turn | take_back | pin | cancel | undo | redo
+pub type Action =
+  | next
+  | left
+  | right
+  | up
+  | down
+  | turn
+  | take_back
+  | pin
+  | slide_left
+  | slide_right
+  | slide_up
+  | slide_down
+  | cancel
+  | undo
+  | redo
 
 pub fn commands() -> List<Command<Action>> {
   [
@@ -15,6 +30,10 @@ pub fn commands() -> List<Command<Action>> {
     Command { id: :turn, label: "Turn it", keys: "r" },
     Command { id: :take_back, label: "Take it off the wall", keys: "backspace" },
     Command { id: :pin, label: "Pin or unpin it", keys: "p" },
+    Command { id: :slide_left, label: "Slide the laid stencils left", keys: "shift+left" },
+    Command { id: :slide_right, label: "Slide the laid stencils right", keys: "shift+right" },
+    Command { id: :slide_up, label: "Slide the laid stencils up", keys: "shift+up" },
+    Command { id: :slide_down, label: "Slide the laid stencils down", keys: "shift+down" },
     Command { id: :cancel, label: "Cancel a drag", keys: "escape" },
     Command { id: :undo, label: "Undo", keys: "mod+z" },
     Command { id: :redo, label: "Redo", keys: "mod+shift+z" },

@@ -2,13 +2,12 @@
 import random
 import test_tabs { BrowserTab, css, open_blank_tab, open_tab }
 import ./player {
-  attempt_of, chosen_name, homemade_link, notice_of, open_lockers, pinned_initials, press_keys,
-  take_hints,
+  attempt_of, chosen_name, homemade_link, notice_of, open_lockers, pinned_initials, point_at_locker,
+  press_keys, saved_after, take_hints,
 }
 
 with test_tabs
 
-const wall = css("#wall")
 const refusal = "Ada's stencil is pinned."
 
 // Up lays Ada's stencil on these lockers, which are its known place.
@@ -18,10 +17,6 @@ fn with_ada_pinned() -> BrowserTab {
   tab = open_tab(homemade_link)
   press_keys(tab, "up p")
   tab
-}
-
-fn point_at_locker(tab: BrowserTab, number: Int) {
-  tab.point_at(wall, F64((number - 1) % 10 * 100 + 50), F64((number - 1) / 10 * 100 + 50))
 }
 
 fn drag_to(tab: BrowserTab, locker: Int) {
@@ -148,13 +143,6 @@ test "a pin doesn't cost the star, and a win ends it" {
   expect attempt_of(tab) == "Without a hint"
   if each(false, true) { tab.reload() } else { tab.click("Play again") }
   expect pinned_initials(tab) == "" and tab.is_disabled("Pin")
-}
-
-// What storage holds after these keys, in a browser of their own.
-fn saved_after(keys: Str) -> Text? {
-  elsewhere = open_tab(homemade_link, browser: "elsewhere")
-  press_keys(elsewhere, keys)
-  elsewhere.stored(:local, "progress")
 }
 
 test "tabs share pins, which outlast a reload" {

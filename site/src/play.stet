@@ -44,6 +44,10 @@ view Solving(play: session, children: view()) {
       :turn => play.turn()
       :take_back => play.take_back()
       :pin => play.toggle_pin()
+      :slide_left => play.slide(-1, 0)
+      :slide_right => play.slide(1, 0)
+      :slide_up => play.slide(0, -1)
+      :slide_down => play.slide(0, 1)
       :cancel => play.cancel_drag()
       :undo => play.undo_move()
       :redo => play.redo_move()

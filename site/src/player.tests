@@ -1,5 +1,5 @@
 // What the page tests see and do. Lockers go by the numbers on their doors, from 1 to 100.
-import test_tabs { BrowserTab, css }
+import test_tabs { BrowserTab, css, open_tab }
 
 fn numbers(tab: BrowserTab, selector: Str) -> List<Int> {
   tab.texts(css(selector)).map(text => text.to_int() else panic("a door has a number"))
@@ -29,6 +29,8 @@ pub fn standing_of(tab: BrowserTab) -> Text { tab.texts(css("#standing")).join("
 
 pub fn notice_of(tab: BrowserTab) -> Text { tab.texts(css("#notice")).join("") }
 
+pub fn trace_line(tab: BrowserTab) -> Text { tab.texts(css("#trace-length")).join("") }
+
 pub fn chosen_name(tab: BrowserTab) -> Text { tab.texts(css(".holder[aria-current]")).join("") }
 
 // The line under "Solved!".
@@ -36,6 +38,10 @@ pub fn attempt_of(tab: BrowserTab) -> Text { tab.texts(css("h2 + #attempt")).joi
 
 pub fn press_keys(tab: BrowserTab, keys: Str) {
   for key in keys.words() { tab.press(key) }
+}
+
+pub fn point_at_locker(tab: BrowserTab, number: Int) {
+  tab.point_at(css("#wall"), F64((number - 1) % 10 * 100 + 50), F64((number - 1) / 10 * 100 + 50))
 }
 
 // The first letters of the students whose stencils are pinned.
@@ -61,3 +67,10 @@ pub fn unpin_all(tab: BrowserTab) {
 // A homemade puzzle, which these keys win, and so do two hints.
 pub const homemade_link = "/shared/2-00000c1070c10000000000000-00000000e1870000000000000"
 pub const homemade_keys = "up n up r right right"
+
+// What storage holds after these keys on that puzzle, in a browser of their own.
+pub fn saved_after(keys: Str) -> Text? {
+  elsewhere = open_tab(homemade_link, browser: "elsewhere")
+  press_keys(elsewhere, keys)
+  elsewhere.stored(:local, "progress")
+}

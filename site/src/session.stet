@@ -21,7 +21,7 @@ pub helper session(puzzle: Puzzle) {
   // The stencil that the keys and the buttons act on.
   pub var chosen: Size = 0
 
-  // What the player was last told about the chosen stencil. The next move or choice ends it.
+  // What the player was last told about a move or a hint. The next move or choice ends it.
   pub var notice = ""
 
   pub var held: Grip? = none
@@ -87,16 +87,20 @@ pub helper session(puzzle: Puzzle) {
   // A move of the chosen stencil, which its pin forbids.
   fn move_chosen(move: pure fn(edit Game, Size)) {
     index = @chosen
-    if @game.pieces[index].is_pinned { refuse() } else { play(it => move(edit it, index)) }
+    if @game.pieces[index].is_pinned {
+      refuse_pinned(index)
+    } else {
+      play(it => move(edit it, index))
+    }
   }
 
-  // Another tab may have taken the pin out, so this catches up as a move does.
-  fn refuse() {
+  // Another tab may have done away with the reason, so this catches up as a move does.
+  fn refuse(reason: Str) {
     @held = none
-    if not catch_up() { @notice = "{chosen_stencil()} is pinned." }
+    if not catch_up() { @notice = reason }
   }
 
-  fn chosen_stencil() -> Text { "{student_at(@chosen).first_name}'s stencil" }
+  fn refuse_pinned(index: Size) { refuse("{stencil_name(index)} is pinned.") }
 
   fn save() {
     @notice = ""
@@ -132,6 +136,19 @@ pub helper session(puzzle: Puzzle) {
     move_chosen((edit it, index) => it.lay(index, if piece.is_laid { moved } else { pose }))
   }
 
+  pub fn slide(across: Int, down: Int) {
+    // This comes first, since another tab may have laid what this one hasn't shown.
+    if catch_up() { return }
+    first_laid = @game.pieces.find_where(piece => piece.is_laid) else return
+    if not @game.pieces.any(piece => piece.slides()) {
+      refuse_pinned(if @game.pieces[@chosen].is_pinned { @chosen } else { first_laid })
+    } else if not @game.has_room_to_slide(across, down) {
+      refuse("There's no room to slide that way.")
+    } else {
+      play(it => it.slide(across, down))
+    }
+  }
+
   pub fn take_back() { move_chosen((edit it, index) => it.take_back(index)) }
 
   pub fn toggle_pin() {
@@ -147,7 +164,7 @@ pub helper session(puzzle: Puzzle) {
     @chosen = hint.index
     play(it => hint.carry_out(edit it))
     if hint.advice is :unpin {
-      @notice = "The known solution has {chosen_stencil()} elsewhere."
+      @notice = "The known solution has {stencil_name(@chosen)} elsewhere."
     }
   }
 
@@ -194,7 +211,7 @@ pub helper session(puzzle: Puzzle) {
       hold(pointer, Grip.brought_to(@game, @chosen, at))
     } else if @game.pieces[@chosen].stencil.squares().has(at.square()) {
       // Only its pin can have kept the press from taking it.
-      refuse()
+      refuse_pinned(@chosen)
     }
   }
 
@@ -212,7 +229,9 @@ pub helper session(puzzle: Puzzle) {
   pub fn drag(pointer: Int, at: Point) {
     if pointer != @holding_pointer { return }
     if edit @held is some(held) { held.move_to(at) }
-    if @held is some(held) and held.is_drag and @game.pieces[held.index].is_pinned { refuse() }
+    if @held is some(held) and held.is_drag and @game.pieces[held.index].is_pinned {
+      refuse_pinned(held.index)
+    }
   }
 
   // One tap chooses a stencil, and a tap on the chosen one turns it.
@@ -228,6 +247,8 @@ pub helper session(puzzle: Puzzle) {
     if pointer == @holding_pointer { cancel_drag() }
   }
 }
+
+fn stencil_name(index: Size) -> Text { "{student_at(index).first_name}'s stencil" }
 
 fn previewed(take game: Game, held: Grip?) -> Game {
   if held is some(it) and it.is_drag { it.drop_in(edit game) }

@@ -67,3 +67,13 @@ test "turning Sound off cuts a chime short, every time" {
     tab.click("Run in a new order")
   }
 }
+
+test "a slide is heard as one move, and one with no room isn't heard" {
+  tab = open_tab(homemade_link)
+  press_keys(tab, "up left n up")
+  Speaker.notes.clear()
+  for _ in 0..2 {
+    tab.press("shift+left")
+    expect Speaker.notes.size == 2
+  }
+}

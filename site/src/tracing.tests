@@ -1,5 +1,5 @@
 import test_tabs { BrowserTab, css, open_blank_tab, open_tab }
-import ./player { attempt_of, homemade_link, notice_of, press_keys, take_hints }
+import ./player { attempt_of, homemade_link, notice_of, press_keys, take_hints, trace_line }
 import ./samples { stencil_of }
 
 with test_tabs
@@ -16,8 +16,6 @@ fn tracing_on(address: Str) -> BrowserTab {
   tab.click(switch)
   tab
 }
-
-fn trace_line(tab: BrowserTab) -> Text { tab.texts(css("#trace-length")).join("") }
 
 // Each side that's drawn, as its start and its direction.
 fn drawn(tab: BrowserTab, selector: Str) -> List<Text> {
