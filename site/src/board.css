@@ -9,3 +9,6 @@
 .dashes { stroke: #fff; stroke-width: 9; stroke-dasharray: 5 20; stroke-dashoffset: 2.5; }
 .backing.lit-up { stroke-width: 22; }
 .glow { stroke: #fff; stroke-width: 14; filter: drop-shadow(0 0 7px #fff); }
+
+/* Outlines make way for the trace, and the doors' numbers make way for them. */
+.board.traced { --number-shift: -9px; }

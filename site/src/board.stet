@@ -20,6 +20,7 @@ pub view Board(play: session) {
     dotted={if preferences.shows_dots { play.shown.wrong_doors() } else { Picture.blank() }}
     class="board"
     class.holding={play.held is not none}
+    class.traced={preferences.shows_trace}
     on.pointerdown={if event.button == 0 { play.press_on_wall(event.id, point_of(event)) }}
     on.pointermove={if play.held is not none { play.drag(event.id, point_of(event)) }}
     on.pointerup={play.let_go(event.id)}
@@ -34,6 +35,7 @@ pub view Board(play: session) {
           stencil={piece.stencil}
           student={student_at(index)}
           is_chosen={index == play.chosen}
+          is_beside_trace={preferences.shows_trace}
         />
       }
     }

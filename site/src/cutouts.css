@@ -6,5 +6,7 @@
 
 .laid { transition: translate 0.1s ease-out; }
 .laid.chosen { --rim: 11px; --film: 0.1; }
+.laid.beside-trace { --rim: 9px; }
+.laid.beside-trace.chosen { --rim: 15px; }
 
 .swatch { --film: 1; --grid: #102c3950; --rim: 8px; display: block; width: 100%; overflow: visible; }

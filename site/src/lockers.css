@@ -30,7 +30,7 @@ svg { display: block; width: 100%; }
 .door path { stroke-linecap: round; }
 .vents { stroke: #194b5d; stroke-width: 4; }
 .handle { stroke: #76a9b9; stroke-width: 5; }
-.door text { fill: #7db0c0; font-size: 16px; font-weight: 600; text-anchor: middle; }
+.door text { fill: #7db0c0; font-size: 16px; font-weight: 600; text-anchor: middle; translate: 0 var(--number-shift, 0); }
 
 .dot { fill: var(--glow); opacity: 0; transition: opacity 0.15s; }
 .open .dot { fill: var(--frame); }

@@ -107,6 +107,38 @@ test "the wall, the trace's line and all eight stencils fit on the screen togeth
   }
 }
 
+// How far inside its stencil's box each outline runs, in hundredths of a door.
+fn insets(tab: BrowserTab) -> List<F64> {
+  door = tab.bounding_box(css("#wall")).width / 10.0
+  films = tab.bounding_boxes(css(".laid .film"))
+  var found = List<F64>()
+  for index, rim in tab.bounding_boxes(css(".laid .rim")) {
+    found.push(((films[index].width - rim.width) / 2.0 * 100.0 / door).round())
+  }
+
+  found
+}
+
+test "outlines run beside the trace while it's on, on a desk and a phone" {
+  (width, height) = each((1280, 800), (320, 640))
+  tab = open_blank_tab()
+  tab.set_reduced_motion(true)
+  tab.resize(width, height)
+  tab.visit("/puzzles/1")
+  tab.click(switch)
+  press_keys(tab, "r up left left n up right down n")
+
+  // The trace reaches 7.5 into a door, or 11 where it's lit, and these outlines are 9 wide.
+  expect insets(tab) == [15.0, 15.0]
+  for line in ["32 of Ada's 32", "16 of Ben's 16"] {
+    tab.press("n")
+    expect trace_line(tab) == "Trace: 56 sides · {line} lie on it" and insets(tab) == [15.0, 15.0]
+  }
+
+  tab.click(switch)
+  expect insets(tab) == [6.0, 6.0]
+}
+
 test "choices that were saved before the trace are kept, and leave it off" {
   tab = open_blank_tab()
   tab.store(:local, "preferences", `{"shows_dots":false,"has_sound":true}`)
