@@ -1,6 +1,6 @@
 // One puzzle as it's being played.
 import ./picture { Door, Picture, door_count }
-import ./stencil { Pose, Stencil, fits }
+import ./stencil { Pose, Stencil, fits, stays_on_wall }
 import ./wall { layers_over, open_doors }
 
 // A stencil keeps its pose while it's off the wall, in its student's hands.
@@ -125,16 +125,45 @@ pub fn Game.turn(edit self, index: Size) {
 }
 
 pub fn Game.has_room_to_slide(self, across: Int, down: Int) -> Bool {
+  claim result == every piece in @pieces {
+    if piece.is_laid and not piece.is_pinned { stays_on_wall(piece.stencil, across, down) }
+  }
+
   @pieces.all(piece => not piece.slides() or piece.stencil.has_room(across, down))
 }
 
 // Moves the laid stencils that aren't pinned, all together or not at all.
 pub fn Game.slide(edit self, across: Int, down: Int) {
+  spec has_room = old @has_room_to_slide(across, down)
+  claim @solution == old @solution
+  claim every index, piece in old @pieces {
+    if has_room and piece.is_laid and not piece.is_pinned {
+      has_slid(piece.stencil, @pieces[index].stencil, across, down)
+    } else {
+      @pieces[index] == piece
+    }
+  }
+
+  // None turns, and none is laid, taken off or pinned.
+  claim every index, piece in old @pieces {
+    @pieces[index].stencil.pose.turns == piece.stencil.pose.turns
+      and @pieces[index].is_laid == piece.is_laid
+      and @pieces[index].is_pinned == piece.is_pinned
+  }
+
   if not @has_room_to_slide(across, down) { return }
   @pieces = @pieces.map(piece => {
     if not piece.slides() { return piece }
     Piece { ..piece, stencil: piece.stencil.posed(piece.stencil.pose.shifted(across, down)) }
   })
+}
+
+// Each of its squares has gone just that far.
+spec fn has_slid(before: Stencil, after: Stencil, across: Int, down: Int) -> Bool {
+  after.squares().size == before.squares().size and every index, square in before.squares() {
+    after.squares()[index].column == square.column + across
+      and after.squares()[index].row == square.row + down
+  }
 }
 
 // This does nothing to a stencil that's off the wall.

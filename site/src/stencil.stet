@@ -15,6 +15,8 @@ pub type Shape {
 }
   claim not @squares.is_empty()
   claim every square in @squares { 0 <= square.column < @width and 0 <= square.row < @height }
+  // Its box has no empty margin, which would keep it from reaching an edge of the wall.
+  claim fills_its_box(self)
 
 // How a stencil is turned, and where the top left corner of its box then is.
 pub data Pose { turns: Turns = 0, column: Int = 0, row: Int = 0 }
@@ -47,7 +49,6 @@ pub fn Stencil.covering(doors: Picture) -> Stencil? {
     every door in 0..door_count { stencil.covers(door) == doors.has(door) }
   }
 
-  // Its box has no empty margin, which would keep it from reaching an edge of the wall.
   claim if result is some(stencil) { stencil.pose.turns == 0 and fills_its_box(stencil.shape) }
 
   squares = doors.squares()
@@ -94,8 +95,16 @@ pub fn Stencil.posed(self, pose: Pose) -> Stencil {
 
 // Whether it can go that far without being pushed back from an edge.
 pub fn Stencil.has_room(self, across: Int, down: Int) -> Bool {
+  claim result == stays_on_wall(self, across, down)
+
   pose = @pose.shifted(across, down)
   @posed(pose).pose == pose
+}
+
+pub spec fn stays_on_wall(stencil: Stencil, across: Int, down: Int) -> Bool {
+  every square in stencil.squares() {
+    0 <= square.column + across < side and 0 <= square.row + down < side
+  }
 }
 
 // Turns it about its middle. Halves round toward zero, so that repeated turns don't drift.
