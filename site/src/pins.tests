@@ -274,7 +274,7 @@ test "whatever two tabs press, a stencil that stays pinned stays where it is" {
   var rng = random.new(each(0..6))
   presses: List<Text> = [
     "up", "left", "r", "backspace", "n", "p", "p", "ctrl+z", "ctrl+shift+z", "Clear", "Hint",
-    "reload",
+    "reload", "shift+right", "shift+down",
   ]
   (first, second) = (open_tab("/puzzles/2"), open_tab("/puzzles/2"))
   first.click("Sound")  // Sound would move the test to Chromium, which is slower.

@@ -102,7 +102,7 @@ test "Play again joins an attempt that the tab hadn't heard of" {
   expect open_lockers(tab) == open_lockers(elsewhere)
 }
 
-type Move = hint | up | turn | take_off | pin | next | undo | redo | reload | win
+type Move = hint | up | turn | take_off | pin | slide | next | undo | redo | reload | win
 
 fn make(tab: BrowserTab, move: Move) {
   match move {
@@ -111,6 +111,7 @@ fn make(tab: BrowserTab, move: Move) {
     :turn => tab.press("r")
     :take_off => tab.press("backspace")
     :pin => tab.press("p")
+    :slide => tab.press("shift+down")
     :next => tab.press("n")
     :undo => tab.press("ctrl+z")
     :redo => tab.press("ctrl+shift+z")

@@ -2,7 +2,7 @@
 import test_tabs { BrowserTab, css, open_tab }
 import ./player {
   attempt_of, chosen_name, homemade_link, notice_of, open_lockers, pinned_initials, point_at_locker,
-  press_keys, saved_after, trace_line,
+  press_keys, saved_after, take_hints, trace_line,
 }
 
 with test_tabs
@@ -159,6 +159,23 @@ test "if every laid stencil is pinned, a slide says so, and is no step" {
   expect open_lockers(tab) == before and notice_of(tab) == "{name}'s stencil is pinned."
   tab.click("Undo")
   expect open_lockers(tab) == before and pinned_initials(tab) == pinned
+}
+
+fn cards(tab: BrowserTab) -> List<Text?> {
+  tab.texts(css(".holder")).map(name => tab.attribute("{name}'s stencil", "aria-description"))
+}
+
+test "with eight stencils on the wall, one Undo puts back every one that slid" {
+  tab = open_tab("/puzzles/24")
+  take_hints(tab, 2)
+  for _ in 0..6 { press_keys(tab, "n up") }
+  before = cards(tab)
+  tab.press(each("shift+left", "shift+up"))
+  slid = cards(tab)
+  expect slid.size == 8 and slid[..2] == before[..2]
+  for index in 2..8 { expect slid[index] != before[index] }
+  tab.click("Undo")
+  expect cards(tab) == before
 }
 
 test "How to play lists the keys that slide" {
