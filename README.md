@@ -82,7 +82,8 @@ It's written in Stet, whose pages are experimental. It has only been tried in Ch
     and says nothing, and a drag goes on.
 21. Rule 15 holds in a slide: pinned stencils stay, and never block the others. If every laid stencil
     is pinned, a slide counts as trying to move the chosen one, or the first if that one isn't laid.
-22. The trace never hides a stencil's outline. While it's on, the outlines run beside it.
+22. While the trace is on, the stencils' outlines are wider, and run beside it so that their colors
+    show. The doors' numbers move up to make room.
 
 ## Limits
 
@@ -105,6 +106,7 @@ what the page draws, or that a handler passes these rules the right values.
 | A game is won exactly when every stencil is laid and every door matches the known solution's. The wrong doors are just those that don't match. | That a drag only wins once it's let go is only tested. | game |
 | Every game can be won, from any position. | | game |
 | Only a laid stencil is pinned, and no move shifts, turns or takes off a pinned one. Pin and Unpin change nothing else. Pins never change which doors are open, or whether a game is won. | Undo, Redo and catching up with another tab put back a whole wall, and are only tested. | game |
+| A slide moves every square of every laid, unpinned stencil by the same step, exactly when all of them would still be on the wall. Otherwise nothing moves. It changes no other stencil, and turns, lays, takes off and pins none. | That each key goes one locker its own way, what's said, and that one Undo puts it back, are only tested. | game, stencil |
 | Clear leaves the pinned stencils, and puts the rest back as they started. The search that N and Clear use skips just the pinned stencils, unless all are. A press on the wall finds a stencil exactly when an unpinned one lies there, and it's such a one. | Which of several it takes is only tested. | game, grip |
 | A hint either unpins a pinned stencil and moves nothing, or puts an unpinned one over just the doors of one in the known solution and pins it. It changes no other. If a pinned stencil is on none of the known places, the hint unpins. | Which stencil it picks, that it leaves a rightly pinned one alone, which twin has a place, that there's always a hint, and that two for each stencil win, are only tested. | hints |
 | The trace is just the sides that have, on one side only, a door that would be wrong with only the pinned stencils laid. It's the same for any two games with the same picture and pinned stencils. A stencil's sides, and those on the trace, are counted exactly when it's laid and unpinned, and both counts are right. | | tracing, edges |
@@ -130,6 +132,7 @@ poster's mark, the line under "Solved!", the cards, the trace's lines, the title
 workshop, and fitting on small screens. Rules 6 and 15 are tested by examples, and by random moves in
 two tabs. Rules 9 to 11 and 17 are tested by examples, and at random against a plain model. A test
 can't lose a release or leave the window, so those tests fire the events that Chromium sends then.
+For rule 22, a test measures where the outlines run. Their colors were only checked by eye.
 
 Rule 14 is tested with a stand-in for the speaker, which hears each note. Other tests run the real
 one, but none can hear what comes out of it.
@@ -139,5 +142,6 @@ one, but none can hear what comes out of it.
 The page uses the look, icons, dialog, toasts, shortcuts and extra/undo. It leaves extra/sortable,
 which reorders lists, since a stencil is dropped anywhere on a grid. It leaves tabs, so that the
 whole yearbook shows at once, and tooltips, since the tools only lose their words at a phone's
-width, where there's no pointer to rest on them. What's said about a pin goes in a line by the tools,
-and not in a toast, which would pile up under a held key, cover a phone's tray and outlast the pin.
+width, where there's no pointer to rest on them. What's said about a pin or a slide goes in a line by
+the tools, and not in a toast, which would pile up under a held key, cover a phone's tray and outlast
+its reason.
