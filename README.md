@@ -94,30 +94,34 @@ The page uses the browser's plain storage, which can lose a save in two ways.
 
 ## What's proved
 
-Each row is proved for every input, of calls that return. The files are in site/src. No proof says
-what the page draws, or that a handler passes these rules the right values.
+Each rule below is proved for every input, provided that its code finishes and doesn't crash. The
+files are in site/src.
 
-| What's proved | Where it stops | File |
+The proofs are about the rules, and not the page around them. So in every row, it's only tested that
+a key or a press reaches the right rule and the right stencil, that the page shows the answer, and
+that the browser saves it and reads it back.
+
+| What's proved | What's only tested | File |
 |-|-|-|
 | A door is open exactly when an odd number of laid stencils cover it, in any order. | | wall, game |
 | A stencil covers just the doors that it was cut from. Wherever it's put, all of it is on the wall, pushed back no further than it has to be, and its squares stay as far apart as they were cut. | | stencil |
-| A turn of an unpinned stencil is a quarter clockwise, never mirrors, and leaves the stencil on or off the wall as it was. | Turning about the middle is only tested. | stencil, game |
-| Laying, turning, taking off or dropping a stencil changes no other, and no move adds, loses or reshapes one. | Where a drag lands is only tested. | game, grip |
-| A game is won exactly when every stencil is laid and every door matches the known solution's. The wrong doors are just those that don't match. | That a drag only wins once it's let go is only tested. | game |
+| A turn of an unpinned stencil is a quarter clockwise, never mirrors, and leaves the stencil on or off the wall as it was. | That it turns about its middle. | stencil, game |
+| Laying, turning, taking off or dropping a stencil changes no other, and no move adds, loses or reshapes one. | Where a drag lands. | game, grip |
+| A game is won exactly when every stencil is laid and every door matches the known solution's. The wrong doors are just those that don't match. | That a drag only wins once it's let go. | game |
 | Every game can be won, from any position. | | game |
-| Only a laid stencil is pinned, and no move shifts, turns or takes off a pinned one. Pin and Unpin change nothing else. Pins never change which doors are open, or whether a game is won. | Undo, Redo and catching up with another tab put back a whole wall, and are only tested. | game |
-| A slide moves every square of every laid, unpinned stencil by the same step, exactly when all of them would still be on the wall. Otherwise nothing moves. It changes no other stencil, and turns, lays, takes off and pins none. | That each key goes one locker its own way, what's said, and that one Undo puts it back, are only tested. | game, stencil |
-| Clear leaves the pinned stencils, and puts the rest back as they started. The search that N and Clear use skips just the pinned stencils, unless all are. A press on the wall finds a stencil exactly when an unpinned one lies there, and it's such a one. | Which of several it takes is only tested. | game, grip |
-| A hint either unpins a pinned stencil and moves nothing, or puts an unpinned one over just the doors of one in the known solution and pins it. It changes no other. If a pinned stencil is on none of the known places, the hint unpins. | Which stencil it picks, that it leaves a rightly pinned one alone, which twin has a place, that there's always a hint, and that two for each stencil win, are only tested. | hints |
-| The trace is just the sides that have, on one side only, a door that would be wrong with only the pinned stencils laid. It's the same for any two games with the same picture and pinned stencils. A stencil's sides, and those on the trace, are counted exactly when it's laid and unpinned, and both counts are right. | | tracing, edges |
-| Every side of every door is counted once, and along each the outlines cancel two at a time. The percentage is that share, rounded down, and the grades start at exactly 30, 45 and 60%. | | edges, difficulty |
-| In the run, each student has a turn, in order, and flips just their own doors, from left to right, on top of what the others left. The last leaves the picture. A new order has the same students and stencils. | Keeping time is only tested. | parade, victory |
-| Only a win earns a mark, and a mark never falls. A hint on record stays until a win, and that win earns a star exactly when there's none. No handler works out a hint without first calling `save_hint`. | That this reaches the right puzzle's record is only tested. | record, app |
-| An unfinished wall is resumed from its record just as it was left, pins and all, and a won one starts afresh. A saved wall that was edited by hand can't put a stencil over an edge. | Writing the record to the browser's storage and reading it back are only tested. | record |
-| A link's code gives back the stencils that were put in it, over the same doors. Two links only have the same id, which walls and marks are saved under, if they hold the same stencils. | The title and the rest of the address are only tested. | links, puzzles |
-| In the workshop, undoing a step gives back the drawing and the cut from before it. Undo and then Redo leave the same drawing and cut, and a cut that was offered still is. Neither changes the title. Undoing a cut leaves the drawing, and sets the slider to the earlier cut's number of stencils. | The order of the steps, what counts as one, and catching up with another tab are only tested. | project |
-| Clear keeps the drawing and the cut that was offered, and Undo leaves them kept. Bring it back is there exactly when something is kept and the easel is blank, and it restores both. | That they outlast a reload is only tested. | project |
-| Every note that's sent to the speaker goes through `strike`. | That `strike` obeys the Sound switch is only tested. | app |
+| Only a laid stencil is pinned, and no move shifts, turns or takes off a pinned one. Pin and Unpin change nothing else. Pins never change which doors are open, or whether a game is won. | What Undo, Redo and catching up with another tab do to pins. | game |
+| A slide moves every square of every laid, unpinned stencil by the same step, exactly when all of them would still be on the wall. Otherwise nothing moves. Other stencils stay as they are, and none is turned, laid, taken off or pinned. | That the step is one locker, what's said, and that one Undo puts it back. | game, stencil |
+| Clear leaves the pinned stencils, and puts the rest back as they started. In choosing a stencil, N and Clear skip just the pinned ones, unless all are pinned. A press on a door takes one of the unpinned stencils that lie there, or none if there aren't any. | Which of several stencils a press takes. | game, grip |
+| A hint either unpins a pinned stencil and moves nothing, or lays an unpinned one on a place of the known solution and pins it. It changes no other stencil. While any pinned stencil is on none of those places, a hint can only unpin. | That hints help: there's always one, it picks the stencil and the place that rule 17 says, it leaves a rightly pinned stencil alone, and two for each stencil win. | hints |
+| The trace is exactly the outline of the doors that would be wrong with only the pinned stencils laid. It's the same for any two games with the same picture and pinned stencils. A stencil's sides, and those on the trace, are counted exactly when it's laid and unpinned, and both counts are right. | | tracing, edges |
+| For the difficulty, every side of every door is counted once, and along each the stencils' outlines cancel two at a time. The percentage is the share that cancels, rounded down, and the grades start at exactly 30, 45 and 60%. | | edges, difficulty |
+| In the run, each student has a turn, in order, and flips just their own doors, from left to right, on top of what the others left. The last leaves the picture. A new order has the same students and stencils. | Keeping time. | parade, victory |
+| Only a win earns a mark, and a mark never falls. Once a hint is on a puzzle's record, it stays until a win. A win earns the star exactly when no hint is on record. | That Hint puts a hint on record, and on the right puzzle's. The proof only says that it calls `save_hint` first, and not what that does. | record, app |
+| An unfinished wall is resumed from its record just as it was left, pins and all, and a won one starts afresh. A saved wall that was edited by hand can't put a stencil over an edge. | | record |
+| A link's code gives back the stencils that were put in it, over the same doors. Links with different stencils have different ids, which walls and marks are saved under. | The title and the rest of the address. | links, puzzles |
+| In the workshop, undoing a cut, Clear or Bring it back gives back the drawing and the cut from just before it. Undo and then Redo leave the same drawing and cut, and a cut that was offered still is. Neither changes the title. Undoing a cut leaves the drawing, and sets the slider to the earlier cut's number of stencils. | Undoing a stroke, the order of the steps, what counts as one, and catching up with another tab. | project |
+| Clear keeps the drawing and the cut that was offered, and Undo leaves them kept. Bring it back is there exactly when something is kept and the easel is blank, and it restores both. | | project |
+| Only one function, `strike`, sends notes to the speaker. | That it's silent while Sound is off. | app |
 
 ## What's checked as it runs
 
@@ -126,13 +130,15 @@ offers a saved one. That the cutter finds some is only tested.
 
 ## What's only tested
 
-That each of the 24 puzzles makes the picture beside it in site/src/puzzles.txt, and has an id of its
-own. So is all that the page draws and does: dragging, touch, keys, undo, saving, the yearbook, the
-poster's mark, the line under "Solved!", the cards, the trace's lines, the title's link, the
-workshop, and fitting on small screens. Rules 6 and 15 are tested by examples, and by random moves in
-two tabs. Rules 9 to 11 and 17 are tested by examples, and at random against a plain model. A test
-can't lose a release or leave the window, so those tests fire the events that Chromium sends then.
-For rule 22, a test measures where the outlines run. Their colors were only checked by eye.
+Tests check that each of the 24 puzzles makes the picture beside it in site/src/puzzles.txt, and has
+an id of its own. They also check what the page draws and does: dragging, touch, keys, undo, saving,
+the yearbook, the poster's mark, the line under "Solved!", the cards, the trace's lines, the title's
+link, the workshop, and fitting on small screens.
+
+Rules 6 and 15 are tested by examples, and by random moves in two tabs. Rules 9 to 11 and 17 are
+tested by examples, and at random against a plain model. A test can't really lose a mouse's release
+or leave the window, so it fires the events that Chromium sends then. For rule 22, a test measures
+where the outlines run. Their colors were only checked by eye.
 
 Rule 14 is tested with a stand-in for the speaker, which hears each note. Other tests run the real
 one, but none can hear what comes out of it.
