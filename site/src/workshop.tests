@@ -1,7 +1,10 @@
 import json
 import random
 import test_tabs { BrowserTab, css, open_tab, wait }
-import ./player { dotted_lockers, lockers, open_lockers, press_keys, standing_of, take_hints }
+import ./player {
+  click_and_slip, dotted_lockers, draw_across, locker_spot, lockers, lockers_from, open_lockers,
+  press_keys, scroll_to_bottom, standing_of, take_hints,
+}
 
 with test_tabs
 
@@ -461,6 +464,28 @@ test "the buttons fit in one row on a small phone, and stay put when Clear gives
   expect tab.is_focused("Bring it back") and tab.bounding_boxes(buttons) == before
   expect before.all(box => box.y == before[0].y and 0.0 <= box.x <= F64(width) - box.width)
   expect not tab.overflows_horizontally(css("html, main, .floor button"))
+}
+
+test "the stroke after a cut flips the doors that it was drawn across" {
+  (width, height) = each((390, 844), (820, 1100), (960, 900))
+  tab = open_tab("/make")
+  tab.resize(width, height)
+  draw_across(tab, 21, 30)
+  link = cut_into(tab, 3)
+  if width == 390 { scroll_to_bottom(tab) }
+  draw_across(tab, 82, 88)
+  expect open_lockers(tab) == lockers_from(21, 30) + lockers_from(82, 88)
+  tab.click("Undo")
+  expect open_lockers(tab) == lockers_from(21, 30) and offered(tab) == link
+}
+
+test "after a cut into eight, a click that slips opens one door" {
+  tab = open_tab("/make")
+  tab.resize(1366, 620)
+  for first in [21, 31, 41] { draw_across(tab, first, first + 9) }
+  _ = cut_into(tab, 8)
+  click_and_slip(tab, locker_spot(tab, 65))
+  expect open_lockers(tab) == lockers_from(21, 50) + [65]
 }
 
 // The rest is a plain model of README.md's rules 9 to 11, which keeps whole copies.
