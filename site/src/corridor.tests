@@ -51,3 +51,19 @@ test "in any window, nothing that's done in the workshop moves the wall" {
   expect tab.is_visible("Bring it back")
   expect_layouts(tab, at_first)
 }
+
+test "in any window, a cut's stencils and buttons fit the room that's kept for them" {
+  tab = open_tab("/make")
+  for first in [21, 31, 41] { draw_across(tab, first, first + 9) }
+  tab.type("Stencils", each("2", "8"))
+  tab.click("Cut into stencils")
+  wait(1s)
+  for (width, height) in windows {
+    tab.resize(width, height)
+    (room, last) = (tab.bounding_box(css(".result-space")), tab.bounding_box("Play it"))
+    expect last.y + last.height <= room.y + room.height
+    grade = tab.bounding_box(css(".difficulty"))
+    expect tab.bounding_boxes(css(".swatch"))
+      .all(box => min(box.width, box.height) >= 32.0 and box.y + box.height <= grade.y)
+  }
+}

@@ -7,8 +7,14 @@ ol { margin: 0; padding-left: 1.2rem; }
 /* There's room for either label, so that Undo and Redo don't move under the pointer. */
 .clearing { min-width: 10.5em; }
 
+/* What these hold changes as a stroke begins. Their heights don't, or the wall would shift under it. */
+#standing { height: 1lh; font-size: min(1em, 4.5vw); }
+.result-space { height: calc(clamp(18rem, var(--wall-size), 21rem) - 0.3rem); }
+
 .result {
-  display: grid;
+  display: flex;
+  flex-direction: column;
+  max-height: 100%;
   gap: 0.6rem;
   padding: 1rem;
   border-radius: var(--radius);
@@ -16,7 +22,16 @@ ol { margin: 0; padding-left: 1.2rem; }
   box-shadow: var(--lift);
 }
 
-.swatches { display: grid; grid-template-columns: repeat(auto-fill, minmax(4rem, 1fr)); gap: 0.7rem; }
+/* The stencils go at least four to a row, and shrink to fit what height is left. */
+.swatches {
+  display: grid;
+  grid-template-columns: repeat(auto-fit, minmax(min(4rem, 20%), 1fr));
+  grid-auto-rows: minmax(0, 1fr);
+  gap: 0.7rem;
+  min-height: 0;
+}
+
+.swatches > :global(svg) { max-height: 100%; }
 
 @media (max-width: 51rem) {
   .settings { grid-template-columns: 1fr 1fr; gap: 0.4rem 0.8rem; }

@@ -135,12 +135,14 @@ pub view Workshop() {
       </Easel>
     }
     view panel() {
-      <div class="result">
-        if @solution is some(solution) {
-          <Finished solution={solution} title={@project.value.title}/>
-        } else {
-          <Steps/>
-        }
+      <div class="result-space">
+        <div class="result">
+          if @solution is some(solution) {
+            <Finished solution={solution} title={@project.value.title}/>
+          } else {
+            <Steps/>
+          }
+        </div>
       </div>
     }
     view floor() {
