@@ -33,6 +33,11 @@ pub fn trace_line(tab: BrowserTab) -> Text { tab.texts(css("#trace-length")).joi
 
 pub fn chosen_name(tab: BrowserTab) -> Text { tab.texts(css(".holder[aria-current]")).join("") }
 
+// This also works in a small window, where the cards have no names.
+pub fn is_chosen(tab: BrowserTab, name: Str) -> Bool {
+  tab.attribute("{name}'s stencil", "aria-current") == "true"
+}
+
 // The line under "Solved!".
 pub fn attempt_of(tab: BrowserTab) -> Text { tab.texts(css("h2 + #attempt")).join("") }
 
@@ -84,6 +89,11 @@ pub fn locker_spot(tab: BrowserTab, number: Int) -> Spot {
     x: wall.x + (F64((number - 1) % 10) + 0.5) * wall.width / 10.0,
     y: wall.y + (F64((number - 1) / 10) + 0.5) * wall.height / 10.0,
   }
+}
+
+pub fn card_spot(tab: BrowserTab, name: Str) -> Spot {
+  card = tab.bounding_box("{name}'s stencil")
+  Spot { x: card.x + card.width / 2.0, y: card.y + card.height / 2.0 }
 }
 
 pub fn point_at_spot(tab: BrowserTab, spot: Spot) {
