@@ -1,6 +1,9 @@
 // A press can't shift the wall or the cards if nothing but the window decides where they are.
 import test_tabs { BoundingBox, BrowserTab, css, open_tab, wait }
-import ./player { draw_across }
+import ./player {
+  Spot, card_spot, draw_across, locker_spot, notice_of, point_at_spot, press_keys, scroll_to_bottom,
+  standing_of, trace_line,
+}
 
 with test_tabs
 
@@ -65,5 +68,61 @@ test "in any window, a cut's stencils and buttons fit the room that's kept for t
     grade = tab.bounding_box(css(".difficulty"))
     expect tab.bounding_boxes(css(".swatch"))
       .all(box => min(box.width, box.height) >= 32.0 and box.y + box.height <= grade.y)
+  }
+}
+
+// Ben's and Cleo's stencils cancel, so Up makes the picture with Ada's alone.
+const with_spares =
+  "/shared/3-00000c1070c10000000000000-00000000e1870000000000000-00000000e1870000000000000"
+
+test "in any window, nothing that's said about a puzzle moves the wall or the cards" {
+  set_time_limit(120s)
+
+  address = each(with_spares, "/puzzles/24")
+  tab = open_tab(address)
+  at_first = layouts(tab)
+  tab.press("up")
+  if address == with_spares { expect standing_of(tab).starts_with("That's the picture") }
+  expect_layouts(tab, at_first)
+  tab.click("Trace what's left")
+  expect trace_line(tab).ends_with("lie on it")
+  expect_layouts(tab, at_first)
+  for keys in ["shift+left shift+left shift+left", "p left"] {
+    press_keys(tab, keys)
+    expect notice_of(tab) != ""
+    expect_layouts(tab, at_first)
+  }
+
+  tab.click("Hint")
+  tab.click("Trace what's left")
+  expect notice_of(tab).starts_with("The known solution") and trace_line(tab) == ""
+  expect_layouts(tab, at_first)
+}
+
+// The press goes on to a drag and a release, and nothing moves on the screen at any stage.
+fn expect_still_under(tab: BrowserTab, spot: Spot) {
+  pressable = css("#wall, .holder")
+  before = tab.bounding_boxes(pressable)
+  point_at_spot(tab, spot)
+  tab.pointer_down()
+  expect tab.bounding_boxes(pressable) == before
+  point_at_spot(tab, Spot { ..spot, x: spot.x + 30.0 })
+  expect tab.bounding_boxes(pressable) == before
+  tab.pointer_up()
+  expect tab.bounding_boxes(pressable) == before
+}
+
+test "on a scrolled page, the wall and the cards hold still under a press that ends a notice" {
+  set_time_limit(120s)
+
+  (width, height) = each((320, 568), (844, 390), (1280, 600))
+  tab = open_tab("/puzzles/24")
+  tab.resize(width, height)
+  tab.click("Trace what's left")
+  for is_on_card in [false, true] {
+    press_keys(tab, "up " + "shift+left ".repeat(9))
+    expect notice_of(tab) != ""
+    scroll_to_bottom(tab)
+    expect_still_under(tab, if is_on_card { card_spot(tab, "Hugo") } else { locker_spot(tab, 95) })
   }
 }
