@@ -84,8 +84,9 @@ It's written in Stet, whose pages are experimental. It has only been tried in Ch
     is pinned, a slide counts as trying to move the chosen one, or the first if that one isn't laid.
 22. While the trace is on, the stencils' outlines are wider, and run beside it so that their colors
     show. The doors' numbers move up to make room.
-23. A press never makes the wall shift under it in the workshop, in any window, scrolled or not. Room
-    is kept for a cut's stencils, whether or not one is on offer.
+23. A press never makes the wall or the cards shift under it, on a puzzle or in the workshop, in any
+    window, scrolled or not. Room is kept for a notice, the trace's line and a cut's stencils,
+    whether or not they're showing. A win still brings the wall into view, once the press has ended.
 
 ## Limits
 

@@ -62,7 +62,7 @@ view Solving(play: session, children: view()) {
       <Aids/>
     }
     view floor() {
-      <div class="readings">
+      <div class="readings" class.traced={preferences.shows_trace}>
         <p id="standing" role="status">{standing(play.shown)}</p>
         if preferences.shows_trace { <TraceLength play={play}/> }
       </div>
