@@ -1,8 +1,8 @@
 // Presses and drags that begin on a card.
-import test_tabs { BrowserTab, open_tab }
+import test_tabs { BrowserTab, css, open_tab }
 import ./player {
-  card_spot, click_and_slip, is_chosen, notice_of, open_lockers, press_keys, scroll_to_bottom,
-  standing_of,
+  Spot, card_spot, click_and_slip, drag_straight, locker_spot, is_chosen, notice_of, open_lockers,
+  press_keys, scroll_to_bottom, standing_of,
 }
 
 with test_tabs
@@ -33,4 +33,27 @@ test "in a short window, a click on the chosen card that slips turns its stencil
   by_key = open_tab("/puzzles/1", browser: "by key")
   press_keys(by_key, "r up r")
   expect open_lockers(tab) == open_lockers(by_key)
+}
+
+test "a swipe or a drag from a laid stencil's card that misses the wall only chooses it" {
+  tab = open_tab("/puzzles/24")
+  tab.resize(390, 664)
+  press_keys(tab, "up n")
+  (laid, card) = (open_lockers(tab), card_spot(tab, "Ada"))
+  if each("finger", "mouse") == "finger" {
+    tab.finger_down(css("html"), card.x, card.y)
+    tab.finger_move(css("html"), card.x, card.y - 40.0)
+    tab.finger_up()
+  } else {
+    drag_straight(tab, card, Spot { ..card, y: card.y - 40.0 })
+  }
+
+  expect standing_of(tab) == "7 stencils to lay · 55 doors to flip"
+  expect open_lockers(tab) == laid and is_chosen(tab, "Ada")
+  tab.click("Undo")
+  expect open_lockers(tab) == [] and tab.is_disabled("Undo")
+  tab.click("Redo")
+  expect open_lockers(tab) == laid
+  drag_straight(tab, locker_spot(tab, 56), card)
+  expect open_lockers(tab) == [] and tab.count(css(".holder.away")) == 0
 }
