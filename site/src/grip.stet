@@ -62,28 +62,36 @@ pub type Grip {
   pub readonly index: Size,
   pub readonly stencil: Stencil,
   pub readonly is_drag: Bool = false,
+  is_from_card: Bool = false,
   start: Point,
   at: Point,
   // How far the pointer is from the stencil's middle.
   offset: Point = Point {},
 }
+  claim every method { @index == old @index and @is_from_card == old @is_from_card }
 
 // A stencil from the tray is held by its middle.
 pub fn Grip.in_tray(game: Game, index: Size, at: Point) -> Grip {
-  Grip { index, stencil: game.pieces[index].stencil, start: at, at }
+  claim result.index == index and result.is_from_card
+
+  Grip { index, stencil: game.pieces[index].stencil, is_from_card: true, start: at, at }
 }
 
 pub fn Grip.brought_to(game: Game, index: Size, at: Point) -> Grip {
-  Grip { ..Grip.in_tray(game, index, at), is_drag: true }
+  Grip { ..Grip.in_tray(game, index, at), is_drag: true, is_from_card: false }
 }
 
 pub fn Grip.on_wall(game: Game, index: Size, at: Point) -> Grip {
+  claim result.index == index and not result.is_from_card
+
   stencil = game.pieces[index].stencil
   corner = Point { x: F64(stencil.pose.column), y: F64(stencil.pose.row) }
   Grip { index, stencil, start: at, at, offset: at.minus(corner).minus(half_size(stencil)) }
 }
 
 pub fn Grip.middle(self) -> Point { @at.minus(@offset) }
+
+pub fn Grip.is_over_wall(self) -> Bool { @at.is_near_wall() or @middle().is_near_wall() }
 
 pub fn Grip.move_to(edit self, at: Point) {
   @at = at
@@ -101,13 +109,20 @@ pub fn Grip.turn(edit self) {
 // Lets a dragged stencil go, either on the wall or away from it.
 pub fn Grip.drop_in(self, edit game: Game) {
   claim changes_only(@index, old game, game)
-  claim if old game.pieces[@index].is_pinned {
-    game.pieces[@index] == old game.pieces[@index]
+  spec piece = old game.pieces[@index]
+  claim if piece.is_pinned or (@is_from_card and piece.is_laid and not @is_over_wall()) {
+    game.pieces[@index] == piece
   } else {
     game.pieces[@index].stencil.pose.turns == @stencil.pose.turns
+      and game.pieces[@index].is_laid == @is_over_wall()
   }
 
-  if @at.is_near_wall() or @middle().is_near_wall() {
+  // Nothing that begins on a card takes any stencil off the wall.
+  claim every index, before in old game.pieces {
+    if @is_from_card and before.is_laid { game.pieces[index].is_laid }
+  }
+
+  if @is_over_wall() {
     game.lay(@index, centered(@stencil, @middle()))
   } else {
     // It keeps any turns that it was given on the way.
