@@ -87,6 +87,10 @@ It's written in Stet, whose pages are experimental. It has only been tried in Ch
 23. A press never makes the wall or the cards shift under it, on a puzzle or in the workshop, in any
     window, scrolled or not. Room is kept for a notice, the trace's line and a cut's stencils,
     whether or not they're showing. A win still brings the wall into view, once the press has ended.
+24. A press or a drag that begins on a card never takes a stencil off the wall. If a drag from a laid
+    stencil's card misses the wall, the stencil is chosen and stays exactly as it lay, even if it was
+    turned on the way. That's no step. A drag that begins on the wall can take one off. A finger on a
+    card or on the wall doesn't scroll the page, so swipe beside them.
 
 ## Limits
 
@@ -110,6 +114,7 @@ that the browser saves it and reads it back.
 | A stencil covers just the doors that it was cut from. Wherever it's put, all of it is on the wall, pushed back no further than it has to be, and its squares stay as far apart as they were cut. | | stencil |
 | A turn of an unpinned stencil is a quarter clockwise, never mirrors, and leaves the stencil on or off the wall as it was. | That it turns about its middle. | stencil, game |
 | Laying, turning, taking off or dropping a stencil changes no other, and no move adds, loses or reshapes one. | Where a drag lands. | game, grip |
+| Dropping a stencil that was picked up by its card takes none off the wall. If it was laid and misses the wall, nothing changes. Any other drop of an unpinned stencil leaves it laid exactly when it's over the wall. | What counts as over the wall, that the stencil is chosen, and that a miss is no step. | grip |
 | A game is won exactly when every stencil is laid and every door matches the known solution's. The wrong doors are just those that don't match. | That a drag only wins once it's let go. | game |
 | Every game can be won, from any position. | | game |
 | Only a laid stencil is pinned, and no move shifts, turns or takes off a pinned one. Pin and Unpin change nothing else. Pins never change which doors are open, or whether a game is won. | What Undo, Redo and catching up with another tab do to pins. | game |

@@ -40,9 +40,7 @@ pub view Board(play: session) {
       }
     }
     if preferences.shows_trace { <Trace traced={play.traced} fit={play.fit}/> }
-    if play.held is some(held) and held.is_drag {
-      <Carried held={held} has_landed={play.shown.pieces[held.index].is_laid}/>
-    }
+    if play.held is some(held) and held.is_drag { <Carried held={held}/> }
   </Lockers>
 }
 
@@ -61,12 +59,12 @@ view Trace(traced: [Edge], fit: Fit?) {
 }
 
 // Over the wall this fades, so that the doors and the snapped outline are what stand out.
-view Carried(held: Grip, has_landed: Bool) {
+view Carried(held: Grip) {
   live middle = held.middle()
 
   <g
     class="carried"
-    class.landed={has_landed}
+    class.landed={held.is_over_wall()}
     transform="translate({@middle.x * F64(unit)} {@middle.y * F64(unit)})"
   >
     <Cutout stencil={held.stencil} student={student_at(held.index)}/>

@@ -106,7 +106,8 @@ pub fn Grip.turn(edit self) {
   @is_drag = true
 }
 
-// Lets a dragged stencil go, either on the wall or away from it.
+// Lets a dragged stencil go, either on the wall or away from it. A drag from a card may have been
+// meant to scroll the page, so if it misses the wall, a laid stencil stays as it lay.
 pub fn Grip.drop_in(self, edit game: Game) {
   claim changes_only(@index, old game, game)
   spec piece = old game.pieces[@index]
@@ -124,7 +125,7 @@ pub fn Grip.drop_in(self, edit game: Game) {
 
   if @is_over_wall() {
     game.lay(@index, centered(@stencil, @middle()))
-  } else {
+  } else if not (@is_from_card and game.pieces[@index].is_laid) {
     // It keeps any turns that it was given on the way.
     game.lay(@index, @stencil.pose)
     game.take_back(@index)

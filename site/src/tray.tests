@@ -2,7 +2,7 @@
 import test_tabs { BrowserTab, css, open_tab }
 import ./player {
   Spot, card_spot, click_and_slip, drag_straight, locker_spot, is_chosen, notice_of, open_lockers,
-  press_keys, scroll_to_bottom, standing_of,
+  point_at_spot, press_keys, scroll_to_bottom, standing_of,
 }
 
 with test_tabs
@@ -56,4 +56,26 @@ test "a swipe or a drag from a laid stencil's card that misses the wall only cho
   expect open_lockers(tab) == laid
   drag_straight(tab, locker_spot(tab, 56), card)
   expect open_lockers(tab) == [] and tab.count(css(".holder.away")) == 0
+}
+
+test "a drag from a card that turns, crosses the wall and leaves it is no step, and keeps Redo" {
+  tab = open_tab("/puzzles/1")
+  press_keys(tab, "up right ctrl+z n")
+  (laid, card) = (open_lockers(tab), card_spot(tab, "Ada"))
+  point_at_spot(tab, card)
+  tab.pointer_down()
+  point_at_spot(tab, locker_spot(tab, 56))
+  tab.press("r")
+  expect open_lockers(tab) != laid and tab.count(css(".carried.landed")) == 1
+  point_at_spot(tab, card)
+  expect open_lockers(tab) == laid and tab.count(css(".carried:not(.landed)")) == 1
+  tab.pointer_up()
+  expect open_lockers(tab) == laid and is_chosen(tab, "Ada") and tab.is_enabled("Redo")
+}
+
+test "a drag from a laid stencil's card that reaches the wall moves it there" {
+  tab = open_tab("/puzzles/1")
+  press_keys(tab, "n n up n")
+  drag_straight(tab, card_spot(tab, "Cleo"), locker_spot(tab, 91))
+  expect open_lockers(tab) == [81, 82, 91, 92]
 }
