@@ -488,6 +488,37 @@ test "after a cut into eight, a click that slips opens one door" {
   expect open_lockers(tab) == lockers_from(21, 50) + [65]
 }
 
+test "Ctrl+Z and Ctrl+Shift+Z go through strokes and cuts, and leave the title" {
+  tab = open_tab("/make")
+  tab.type("Title", "cat")
+  draw_across(tab, 11, 20)
+  row = lockers_from(11, 20)
+  for key in ["ctrl+z", "ctrl+z", "ctrl+shift+z"] {
+    tab.press(key)
+    expect tab.value("Title") == "cat"
+    expect open_lockers(tab) == if key == "ctrl+z" { [] } else { row }
+  }
+
+  _ = cut_into(tab, 3)
+  tab.press("ctrl+z")
+  expect open_lockers(tab) == row and offered(tab) is none and tab.value("Title") == "cat"
+  tab.reload()
+  expect tab.value("Title") == "cat"
+}
+
+test "in Title, Ctrl+Z and Ctrl+Shift+Z only edit its text" {
+  tab = open_tab("/make")
+  draw_across(tab, 11, 20)
+  tab.type("Title", "cat")
+  press_keys(tab, "ctrl+z ctrl+z ctrl+z")
+  expect open_lockers(tab) == lockers_from(11, 20) and saved_project(tab).title == ""
+  tab.click("Undo")
+  expect open_lockers(tab) == []
+  tab.focus("Title")
+  press_keys(tab, "ctrl+shift+z ctrl+shift+z ctrl+shift+z")
+  expect open_lockers(tab) == [] and saved_project(tab).title == "cat"
+}
+
 // The rest is a plain model of README.md's rules 9 to 11, which keeps whole copies.
 data ModelCut { link: Text, drawing: List<Int>, count: Int }
 data Work { drawing: List<Int>, cut: ModelCut? = none }
