@@ -112,7 +112,18 @@ fn saved_project(tab: BrowserTab) -> Project {
   json.decode<Project>(tab.stored(:local, "project") else "\{}")
 }
 
-type Use = key | stroke | stroke_under_way | undo | redo | clear | cut | title | count
+type Use =
+  | key
+  | stroke
+  | stroke_under_way
+  | undo
+  | redo
+  | undo_key
+  | redo_key
+  | clear
+  | cut
+  | title
+  | count
 
 test "no control loses a door or a cut that its tab hasn't shown" {
   tab = with_a_staircase()
@@ -143,6 +154,8 @@ test "no control loses a door or a cut that its tab hasn't shown" {
     }
     :undo => tab.click("Undo")
     :redo => tab.click("Redo")
+    :undo_key => tab.press_in(surface, "ctrl+z")
+    :redo_key => tab.press_in(surface, "ctrl+shift+z")
     :clear => tab.click("Clear")
     :cut => tab.click("Cut into stencils")
     :title => tab.type("Title", "Stairs")
@@ -517,6 +530,37 @@ test "in Title, Ctrl+Z and Ctrl+Shift+Z only edit its text" {
   tab.focus("Title")
   press_keys(tab, "ctrl+shift+z ctrl+shift+z ctrl+shift+z")
   expect open_lockers(tab) == [] and saved_project(tab).title == "cat"
+}
+
+test "wherever else the focus is, the keys are Undo and Redo, and none changes the title" {
+  set_time_limit(120s)
+
+  tab = open_tab("/make")
+  draw_across(tab, 11, 20)
+  link = cut_into(tab, 3)
+
+  // This leaves the browser some typing of its own to undo, and some to redo.
+  tab.type("Title", "cat")
+  press_keys(tab, "home s ctrl+z")
+  in_header: List<Text> = ["Open, Shut, Open", "Puzzles", "Make one", "Sound"]
+  settings: List<Text> = ["Stencils", "Cut it another way"]
+  others: List<Text> = [surface, "Copy the link", "Play it", "Undo", "Clear", "nowhere"]
+  for place in in_header + settings + others {
+    if place == "nowhere" { tab.click(css("h1")) } else { tab.focus(place) }
+
+    // There are two steps, so each key is pressed once more than it has work for.
+    for (key, steps_left) in [
+      ("ctrl+y", 2), ("ctrl+z", 1), ("ctrl+z", 0), ("ctrl+z", 0),
+      ("ctrl+shift+z", 1), ("ctrl+shift+z", 2), ("ctrl+shift+z", 2),
+    ] {
+      tab.press(key)
+      expect (place, key, tab.value("Title")) == (place, key, "cat")
+      expect open_lockers(tab) == if steps_left == 0 { [] } else { lockers_from(11, 20) }
+      expect offered(tab) == if steps_left == 2 { some(link) } else { none }
+    }
+  }
+
+  expect saved_project(tab).title == "cat"
 }
 
 // The rest is a plain model of README.md's rules 9 to 11, which keeps whole copies.
