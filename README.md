@@ -13,7 +13,8 @@ past one at a time as the picture appears.
   place, and costs that attempt's star.
 - **Puzzles** has 24, in four grades. The browser remembers your marks and unfinished walls.
 - **Make one** cuts your own drawing into stencils, and gives you a link that holds the puzzle. Undo
-  and Redo go through your strokes and your cuts, and a cleared drawing can be brought back.
+  and Redo, or Ctrl+Z and Ctrl+Shift+Z, go through your strokes and your cuts, and a cleared drawing
+  can be brought back.
 
 It's written in Stet, whose pages are experimental. It has only been tried in Chromium.
 
@@ -91,6 +92,8 @@ It's written in Stet, whose pages are experimental. It has only been tried in Ch
     stencil's card misses the wall, the stencil is chosen and stays exactly as it lay, even if it was
     turned on the way. That's no step. A drag that begins on the wall can take one off. A finger on a
     card or on the wall doesn't scroll the page, so swipe beside them.
+25. Only editing Title changes the title. While the focus is in Title, Ctrl+Z and Ctrl+Shift+Z only
+    edit its text. Anywhere else in the workshop, they do just what the Undo and Redo buttons do.
 
 ## Limits
 

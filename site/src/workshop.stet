@@ -3,6 +3,7 @@ import browser
 import icons { Icon }
 import storage
 import extra/undo
+import widgets/shortcuts { Command }
 import widgets/toasts
 import ./corridor { Corridor }
 import ./cutouts { LaidStencil, Swatch, widest_span }
@@ -15,10 +16,39 @@ import ./project { Project, Step }
 import ./stencil { Stencil }
 import ./students { student_at }
 
+type Shortcut = undo | redo
+
+const commands: List<Command<Shortcut>> = [
+  Command { id: :undo, label: "Undo", keys: "mod+z" },
+  Command { id: :redo, label: "Redo", keys: "mod+shift+z" },
+]
+
+fn key_event_of(key: KeyboardEvent) -> KeyEvent {
+  KeyEvent {
+    key: key.key,
+    code: key.code,
+    shift: key.shift_key,
+    ctrl: key.ctrl_key,
+    alt: key.alt_key,
+    meta: key.meta_key,
+    repeat: key.repeat,
+    in_text_field: key.in_text_field,
+  }
+}
+
+// The browser's own Undo and Redo, as in its menus, would edit Title even after the focus has left.
+fn guard_title(handle: EventHandle) {
+  input = browser.event_of(handle)?.as<InputEvent>() else return
+  if input.input_type.starts_with("history") and document.active_element?.id != "title" {
+    input.prevent_default()
+  }
+}
+
 pub view Workshop() {
   // This takes back the latest step. The history has the steps on either side of it.
   var way_back = Step {}
   var history = undo.History<Step>.new()
+  var listener = shortcuts.Listener()
 
   live project = storage.slot("project", Project {}, on.outside_change: @history.clear())
   live picture = @project.value.drawing()
@@ -78,6 +108,15 @@ pub view Workshop() {
     @way_back = @project.change(it => it.apply(step))
   }
 
+  fn hear(key: KeyboardEvent) {
+    shortcut = @listener.press(key_event_of(key), commands) else return
+    key.prevent_default()
+    match shortcut {
+      :undo => undo_step()
+      :redo => redo_step()
+    }
+  }
+
   action cut_picture() {
     skip if running
 
@@ -89,7 +128,8 @@ pub view Workshop() {
     if code != @project.value.last_cut { take_step(Step { cut: code }) }
   }
 
-  <Corridor>
+  // The whole document listens, since the focus may be in the header.
+  <Corridor on.mount={document.on_keydown(key => hear(key))}>
     view poster() {
       // This isn't a form, where Enter in the title would replace the cut.
       <div class="settings">
@@ -97,10 +137,12 @@ pub view Workshop() {
         <label>
           "Title"
           <input
+            id="title"
             maxlength="40"
             placeholder="Untitled"
             value={@project.value.title}
             on.input={@project.change(it => it.title = copy value)}
+            on.beforeinput={guard_title(event.handle)}
           />
         </label>
         <label>

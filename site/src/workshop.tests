@@ -563,6 +563,17 @@ test "wherever else the focus is, the keys are Undo and Redo, and none changes t
   expect saved_project(tab).title == "cat"
 }
 
+test "the workshop's keys end when it's left, and take one step each on coming back" {
+  tab = with_a_staircase()
+  tab.click("Open, Shut, Open")
+  press_keys(tab, "up ctrl+z ctrl+z")
+  expect open_lockers(tab) == []
+  tab.click("Make one")
+  tab.focus(surface)
+  press_keys(tab, "down space down space ctrl+z")
+  expect open_lockers(tab) == (staircase + [11]).sorted()
+}
+
 // The rest is a plain model of README.md's rules 9 to 11, which keeps whole copies.
 data ModelCut { link: Text, drawing: List<Int>, count: Int }
 data Work { drawing: List<Int>, cut: ModelCut? = none }
