@@ -1,4 +1,4 @@
-import test_tabs { BrowserTab, becomes_true, open_tab }
+import test_tabs { BrowserTab, becomes_true, css, open_blank_tab, open_tab, wait }
 import ./player { homemade_keys, homemade_link, press_keys }
 
 // `notes` has the pitch of each note that the page has played.
@@ -42,7 +42,7 @@ test "a win is heard: its last move, the doors in the run, and the chime" {
   expect Speaker.notes.size == 10  // Five of the keys are moves, and a clack is two notes.
   watch_the_run(tab)
   chime_start = Speaker.notes.size - 4
-  expect chime_start > 10 and Speaker.notes[chime_start..] == [523.25, 659.25, 783.99, 1046.5]
+  expect chime_start > 10 and Speaker.notes[chime_start..] == chime_notes
 }
 
 test "the rest of a run is silent once Sound is turned off, in any tab" {
@@ -75,5 +75,30 @@ test "a slide is heard as one move, and one with no room isn't heard" {
   for _ in 0..2 {
     tab.press("shift+left")
     expect Speaker.notes.size == 2
+  }
+}
+
+const chime_notes: List<F64> = [523.25, 659.25, 783.99, 1046.5]
+
+fn open_homemade(has_reduced_motion: Bool) -> BrowserTab {
+  tab = open_blank_tab()
+  tab.set_reduced_motion(has_reduced_motion)
+  tab.visit(homemade_link)
+  tab
+}
+
+test "with reduced motion, a win has no run, and one chime follows its last move" {
+  tab = open_homemade(true)
+  has_sound = each(true, false)
+  if not has_sound { tab.click("Sound") }
+  press_keys(tab, homemade_keys)
+  expect tab.is_visible("Solved!") and tab.is_visible("Run in a new order")
+  wait(2s)
+  expect tab.count(css(".running")) == 0
+  if has_sound {
+    expect Speaker.notes.size == 14 and Speaker.notes[10..] == chime_notes
+  } else {
+    tab.click("Sound")
+    expect Speaker.notes == []
   }
 }
