@@ -1,12 +1,18 @@
 import test_tabs { BrowserTab, becomes_true, css, open_blank_tab, open_tab, wait }
-import ./player { homemade_keys, homemade_link, press_keys }
+import ./player { homemade_keys, homemade_link, press_keys, take_hints }
 
-// `notes` has the pitch of each note that the page has played.
-shared type Listener { notes: List<F64> = [], is_ringing: Bool = false }
+// `notes` has the pitch of each note that the page has played, and `spans` when it starts and
+// stops, in seconds from when it was sent.
+shared type Listener {
+  notes: List<F64> = [],
+  spans: List<(F64, F64)> = [],
+  is_ringing: Bool = false,
+}
 
 Listener is Speaker {
-  fn play(edit self, frequency: F64, _seconds: F64, _delay: F64) {
+  fn play(edit self, frequency: F64, seconds: F64, delay: F64) {
     @notes.push(frequency)
+    @spans.push((delay, delay + seconds))
     @is_ringing = true
   }
 
@@ -100,5 +106,38 @@ test "with reduced motion, a win has no run, and one chime follows its last move
   } else {
     tab.click("Sound")
     expect Speaker.notes == []
+  }
+}
+
+// The chime comes last, and waits for the clack before it to die away.
+fn expect_one_chime() {
+  (notes, spans) = (copy Speaker.notes, copy Speaker.spans)
+  expect notes.count(note => note == chime_notes[0]) == 1
+  start = notes.size - chime_notes.size
+  expect notes[start..] == chime_notes
+  expect spans[..start].all(clack => clack.1 <= spans[start].0)
+  Speaker.notes.clear()
+  Speaker.spans.clear()
+}
+
+test "however the finished picture is reached, it chimes once each time" {
+  set_time_limit(120s)
+
+  (has_reduced_motion, skips) = each((true, true), (true, false), (false, true), (false, false))
+  tab = open_homemade(has_reduced_motion)
+  for way in ["keys", "Run in a new order", "hints"] {
+    match way {
+      "keys" => press_keys(tab, homemade_keys)
+      "hints" => {
+        tab.click("Play again")
+        take_hints(tab, 2)
+      }
+      else => tab.click(way)
+    }
+
+    if skips and tab.is_visible("Skip the run") { tab.click("Skip the run") }
+    watch_the_run(tab)
+    wait(2s)
+    expect_one_chime()
   }
 }
