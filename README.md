@@ -58,6 +58,7 @@ It's written in Stet, whose pages are experimental. It has only been tried in Ch
     without a hint, and a check for any other. The line under "Solved!" is about that attempt alone.
 14. No note plays while Sound is off, and turning it off cuts short any that have begun. Moves and
     wins are heard while it's on. Undo and Redo make no sound, and the chime comes at the run's end.
+    With reduced motion there's no run unless it's asked for, and the chime follows the winning move.
 15. Only a laid stencil can be pinned, and Pin and Unpin are each a move. A pinned stencil stays
     exactly where it is until it's unpinned or the attempt is won. Trying to move it, turn it or take
     it off says that it's pinned, until the next move or choice, and is no step. Pins never change

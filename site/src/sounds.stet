@@ -53,15 +53,18 @@ fn strike(frequency: F64, seconds: F64, delay: F64 = 0.0) {
   Speaker.play(frequency, seconds, delay)
 }
 
+const clack_seconds = 0.09
+
 // Two tones that are out of tune sound like metal. The pitch rises with the number of open doors.
 pub fn clack(open_doors: Int) {
   pitch = 160.0 + 4.0 * F64(open_doors)
-  strike(pitch, 0.09)
+  strike(pitch, clack_seconds)
   strike(pitch * 2.76, 0.05)
 }
 
+// This waits out a clack, since it may be sent together with the winning move's.
 pub fn chime() {
   for index, note in [523.25, 659.25, 783.99, 1046.5] {
-    strike(note, 0.9, delay: 0.11 * F64(index))
+    strike(note, 0.9, delay: clack_seconds + 0.11 * F64(index))
   }
 }

@@ -40,6 +40,13 @@ pub view Victory(
   // On a short screen, the button that takes the focus has scrolled the wall away.
   task show_wall { Window.scroll_into_view("wall") }
 
+  // With reduced motion it's over from the start, so this follows the winning move.
+  task chime_when_over {
+    run while @is_over
+
+    sounds.chime()
+  }
+
   task keep_time {
     run while not @is_over
 
@@ -57,7 +64,7 @@ pub view Victory(
   fn advance_to(next: Stage) {
     before = copy @open
     @stage = next
-    if next is :over { sounds.chime() } else if @open != before { sounds.clack(@open.size()) }
+    if not @is_over and @open != before { sounds.clack(@open.size()) }
   }
 
   fn run_again() {
