@@ -4,7 +4,8 @@ A puzzle on a wall of a hundred lockers. Each student has a stencil, and flips e
 Lay all of the stencils so that the open doors match the poster, and then watch the students run
 past one at a time as the picture appears.
 
-- Drag a stencil on or off the wall. Tap one to choose it, and tap the chosen one to turn it.
+- Drag a stencil from its card to the wall, or from the wall to take it off. Tap one to choose it,
+  and tap the chosen one to turn it.
 - By keyboard, N chooses the next stencil, the arrows lay and move it, R turns it, Backspace takes
   it off, P pins it, and Ctrl+Z undoes. Shift with an arrow slides the laid stencils together, and
   leaves any that are pinned.
@@ -98,10 +99,19 @@ It's written in Stet, whose pages are experimental. It has only been tried in Ch
 
 ## Limits
 
-The page uses the browser's plain storage, which can lose a save in two ways.
+The page uses the browser's plain storage, which can lose work in these ways.
 
 - If two tabs save within a few milliseconds, one's change can be lost.
 - A browser that's killed can lose its last minute of saves.
+- A damaged save starts the yearbook afresh.
+- Without storage, leaving the workshop loses the drawing.
+
+There are also limits to the keys, and to what can be seen.
+
+- The letter keys, N, R and P, need a Latin layout.
+- One stencil's outline can hide another's.
+- In a short window, the line by the tools can be out of sight.
+- In a dark high-contrast theme, the chosen card's name is hard to read.
 
 ## What's proved
 
@@ -131,7 +141,7 @@ that the browser saves it and reads it back.
 | Only a win earns a mark, and a mark never falls. Once a hint is on a puzzle's record, it stays until a win. A win earns the star exactly when no hint is on record. | That Hint puts a hint on record, and on the right puzzle's. The proof only says that it calls `save_hint` first, and not what that does. | record, app |
 | An unfinished wall is resumed from its record just as it was left, pins and all, and a won one starts afresh. A saved wall that was edited by hand can't put a stencil over an edge. | | record |
 | A link's code gives back the stencils that were put in it, over the same doors. Links with different stencils have different ids, which walls and marks are saved under. | The title and the rest of the address. | links, puzzles |
-| In the workshop, undoing a cut, Clear or Bring it back gives back the drawing and the cut from just before it. Undo and then Redo leave the same drawing and cut, and a cut that was offered still is. Neither changes the title. Undoing a cut leaves the drawing, and sets the slider to the earlier cut's number of stencils. | Undoing a stroke, the order of the steps, what counts as one, and catching up with another tab. | project |
+| In the workshop, undoing a cut, Clear or Bring it back gives back the drawing and the cut from just before it. Undo and then Redo leave the same drawing and cut, and a cut that was offered still is. Neither changes the title. Undoing a cut leaves the drawing, and sets the slider to the earlier cut's number of stencils. | Undoing a stroke, the order of the steps, what counts as one, catching up with another tab, and that nothing else changes the title. | project |
 | Clear keeps the drawing and the cut that was offered, and Undo leaves them kept. Bring it back is there exactly when something is kept and the easel is blank, and it restores both. | | project |
 | Only one function, `strike`, sends notes to the speaker. | That it's silent while Sound is off. | app |
 
@@ -151,6 +161,10 @@ Rules 6 and 15 are tested by examples, and by random moves in two tabs. Rules 9 
 tested by examples, and at random against a plain model. A test can't really lose a mouse's release
 or leave the window, so it fires the events that Chromium sends then. For rule 22, a test measures
 where the outlines run. Their colors were only checked by eye.
+
+For rule 23, tests measure the wall, the cards and the page in 16 windows, from 240 to 1920 px wide,
+as what's said and what's offered change. Others press on a scrolled page. Rule 25 is tested with the
+focus on each of the workshop's controls, in the header and nowhere.
 
 Rule 14 is tested with a stand-in for the speaker, which hears each note. Other tests run the real
 one, but none can hear what comes out of it.
