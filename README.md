@@ -164,7 +164,7 @@ where the outlines run. Their colors were only checked by eye.
 
 For rule 23, tests measure the wall, the cards and the page in 16 windows, from 240 to 1920 px wide,
 as what's said and what's offered change. Others press on a scrolled page. Rule 25 is tested with the
-focus on each of the workshop's controls, in the header and nowhere.
+focus in Title, on the easel, the slider and the buttons, in the header, and nowhere.
 
 Rule 14 is tested with a stand-in for the speaker, which hears each note. Other tests run the real
 one, but none can hear what comes out of it.
