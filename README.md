@@ -26,76 +26,111 @@ It's written in Stet, whose pages are experimental. It has only been tried in Ch
 
 ## The rules
 
-1. A door is open exactly when an odd number of stencils cover it, whatever their order.
-2. Every stencil must be used, and lie wholly on the wall. One that's moved or turned over an edge
-   is pushed back on. Stencils turn by quarters, and are never mirrored.
-3. Any arrangement that makes the picture wins, whether or not it's the known one.
-4. Difficulty is the share of the stencils' outlines that cancels in the known solution: their
+### The wall
+
+1. **Doors.** A door is open exactly when an odd number of stencils cover it, whatever their order.
+2. **Stencils.** A stencil lies wholly on the wall, and one that's moved or turned over an edge is
+   pushed back on. Stencils turn by quarters, and are never mirrored. A homemade stencil may be in
+   several parts, which move as one.
+3. **Winning.** Every stencil must be used. Any arrangement that makes the picture wins, whether or
+   not it's the known solution, which is the one that the puzzle was made from.
+4. **Difficulty** is the share of the stencils' outlines that cancels in the known solution: their
    total length, less the picture's outline, over that total. Sophomore starts at 30%, Junior at
-   45% and Senior at 60%. The brief gives no measure, so this one is a choice.
-5. An attempt lasts until it's won, and a hint costs its star, even after Undo, Clear or a reload.
-   A mark never falls. A shared puzzle's wall and mark go by the code in its link, not its title.
-6. Tabs that have the same puzzle open share one attempt, which the brief leaves open. A move in one
-   shows in the others, where it ends any drag and empties Undo, and a hint in any of them counts. A
-   win gives the others a fresh wall. If a tab has missed a move, its next press only catches it up.
-7. The workshop saves a stroke as it's drawn, and only its button makes a cut. A cut is offered only
-   while it matches the drawing and the slider. Tabs share one drawing, and a change in one empties
-   the others' Undo and Redo. In one that has missed a change, a stroke adds to the newest drawing,
-   and Clear, Bring it back, Undo, Redo and Cut only catch it up. So no control replaces a drawing
-   or a cut that its tab hasn't shown.
-8. A drag that's interrupted, or whose release the browser never reports, changes nothing.
-9. In the workshop, a stroke, Clear, Bring it back and a cut that changes the stencils are each one
-   step to undo, and any new step empties Redo. The title and the slider aren't steps. Undo and then
-   Redo leave the same drawing and the same cut, and neither changes the title.
-10. Undoing a cut leaves the drawing alone, and brings back the cut that it replaced, if any, even
-    one that was made for an earlier drawing. A cut that comes back sets the slider to its number of
-    stencils. Undoing or redoing a stroke or Clear leaves the slider alone.
-11. Undo and Redo are forgotten on leaving the workshop, but the last drawing that was cleared is
-    kept, with any cut that was offered with it. While the easel is blank, Bring it back takes
-    Clear's place, and restores both. Undoing Clear doesn't change what's kept, and redoing it
-    keeps that drawing again.
-12. A homemade stencil may be in several parts, which move as one.
-13. A poster carries the best mark earned on its puzzle, clear of the picture: a gold star for a win
-    without a hint, and a check for any other. The line under "Solved!" is about that attempt alone.
-14. No note plays while Sound is off, and turning it off cuts short any that have begun. Moves and
-    wins are heard while it's on. Undo and Redo make no sound, and the chime comes at the run's end.
-    With reduced motion there's no run unless it's asked for, and the chime follows the winning move.
-15. Only a laid stencil can be pinned, and Pin and Unpin are each a move. A pinned stencil stays
-    exactly where it is until it's unpinned or the attempt is won. Trying to move it, turn it or take
-    it off says that it's pinned, until the next move or choice, and is no step. Pins never change
-    which doors are open or which arrangements win, and they're saved and shared with the attempt.
-16. A press on the wall passes through a pinned stencil, whose outline is only drawn while it's
-    chosen. If the press is on the chosen one and finds nothing else to take, that counts as trying
-    to move it. N skips pinned stencils, unless all are. Clear leaves them, and chooses the first
-    unpinned one. Like any move, Pin ends a drag, so it pins the stencil where the drag began.
-17. If any pinned stencil isn't in a place of the known solution, Hint only unpins and chooses the
-    first such one. Otherwise it lays the first stencil that's out of place, and pins it. Either is
-    one step to undo. Where stencils of one shape lie on one place, pinned ones have first claim to
-    it, and then the earlier in the tray. Hints alone win, in at most two for each stencil. Nothing
-    but Hint tells whether a stencil is in its known place.
-18. The trace is the outline of the doors that would be wrong if only the pinned stencils were laid,
-    including holes and the wall's edge. If the chosen stencil is unpinned and on the wall, its sides
-    that lie on the trace light up and are counted, and both follow a drag. The switch is off at
-    first, and remembered. Pins and the trace don't cost the star, and neither shows after a win.
-19. The title's link leads to the first unsolved puzzle, or to the last if they're all solved.
-20. A slide takes every laid stencil that isn't pinned the same one locker, whichever is chosen, and
-    the choice stays. None turns, and none is laid or taken off. It's one move, and one step to undo.
-    If it would take any over the wall's edge, nothing moves, and it says that there's no room, until
-    the next move or choice. That's no step, but it ends a drag. With nothing laid, it does nothing
-    and says nothing, and a drag goes on.
-21. Rule 15 holds in a slide: pinned stencils stay, and never block the others. If every laid stencil
-    is pinned, a slide counts as trying to move the chosen one, or the first if that one isn't laid.
-22. While the trace is on, the stencils' outlines are wider, and run beside it so that their colors
-    show. The doors' numbers move up to make room.
-23. A press never makes the wall or the cards shift under it, on a puzzle or in the workshop, in any
-    window, scrolled or not. Room is kept for a notice, the trace's line and a cut's stencils,
-    whether or not they're showing. A win still brings the wall into view, once the press has ended.
-24. A press or a drag that begins on a card never takes a stencil off the wall. If a drag from a laid
-    stencil's card misses the wall, the stencil is chosen and stays exactly as it lay, even if it was
-    turned on the way. That's no step. A drag that begins on the wall can take one off. A finger on a
-    card or on the wall doesn't scroll the page, so swipe beside them.
-25. Only editing Title changes the title. While the focus is in Title, Ctrl+Z and Ctrl+Shift+Z only
-    edit its text. Anywhere else in the workshop, they do just what the Undo and Redo buttons do.
+   45% and Senior at 60%.
+
+### Moves
+
+5. **Drags.** A drag that begins on the wall can take a stencil off, but a press or a drag that
+   begins on a card never does.
+   - If a drag from a laid stencil's card misses the wall, the stencil is chosen and stays exactly
+     as it lay, even if it was turned on the way. That's no step to undo.
+   - A drag that's interrupted, or whose release the browser never reports, changes nothing.
+   - A finger on a card or on the wall doesn't scroll the page, so swipe beside them.
+6. **Pins and slides.** A pinned stencil stays exactly where it is until it's unpinned or the
+   attempt is won. A slide takes every laid stencil that isn't pinned the same one locker.
+   - Only a laid stencil can be pinned. Pins never change which doors are open or which
+     arrangements win, and they're saved and shared with the attempt.
+   - Pin, Unpin and a slide are each one move, and one step to undo. Like any move they end a drag,
+     so Pin pins the stencil where the drag began.
+   - N skips pinned stencils, unless all are pinned. Clear leaves them, and chooses the first
+     unpinned one. A press on the wall passes through them. A pinned stencil's outline is only
+     drawn while it's chosen.
+   - A slide is the same whichever stencil is chosen, and the choice stays. No stencil turns, and
+     none is laid or taken off. Pinned ones never block the others. With nothing laid, a slide does
+     nothing and says nothing, and a drag goes on.
+   - If a slide would take any stencil over the wall's edge, nothing moves, any drag ends, and a
+     notice says that there's no room.
+   - Trying to move a pinned stencil, turn it or take it off brings a notice that it's pinned. So
+     does a press on the wall that's on the chosen, pinned stencil and finds nothing else to take.
+     If every laid stencil is pinned, a slide counts as trying to move the chosen one, or the first
+     if that one isn't laid.
+   - Either notice stays until the next move or choice, and what was refused is no step.
+
+### Help
+
+7. **Hints.** If any pinned stencil isn't in a place of the known solution, Hint only unpins and
+   chooses the first such one. Otherwise it lays the first stencil that's out of place, and pins
+   it. Either is one step to undo.
+   - Where stencils of one shape lie on one place, pinned ones have first claim to it, and then the
+     earlier in the tray.
+   - Hints alone win, in at most two for each stencil.
+   - Nothing but Hint tells whether a stencil is in its known place.
+8. **The trace** is the outline of the doors that would be wrong if only the pinned stencils were
+   laid, including holes and the wall's edge. Its switch is off at first, and is remembered.
+   - If the chosen stencil is unpinned and on the wall, its sides that lie on the trace light up
+     and are counted. Both follow a drag.
+   - While the trace is on, the stencils' outlines are wider, and run beside it so that their
+     colors show. The doors' numbers move up to make room.
+   - Neither the trace nor the pins show after a win.
+
+### Attempts and marks
+
+9. **Marks.** An attempt lasts until it's won. A win earns a gold star if the attempt had no hint,
+   and a check otherwise. A mark never falls.
+   - A hint costs the attempt's star even after Undo, Clear or a reload. Pins and the trace don't
+     cost it.
+   - A poster carries the best mark earned on its puzzle, clear of the picture. The line under
+     "Solved!" is about that attempt alone.
+   - A shared puzzle's wall and mark go by the code in its link, and not by its title.
+10. **Tabs** that have the same puzzle open share one attempt. A move in one shows in the others,
+    where it ends any drag and empties Undo, and a hint in any of them counts. A win gives the
+    others a fresh wall. If a tab has missed a move, its next press only catches it up.
+
+### The workshop
+
+11. **The workshop's steps.** A stroke, Clear, Bring it back and a cut that changes the stencils
+    are each one step to undo, and any new step empties Redo. The title and the slider aren't
+    steps.
+    - A stroke is saved as it's drawn. Only its button makes a cut, and a cut is offered only while
+      it matches the drawing and the slider.
+    - Undo and then Redo leave the same drawing and the same cut. Both are forgotten on leaving the
+      workshop.
+    - Undoing a cut leaves the drawing alone, and brings back the cut that it replaced, if any,
+      even one that was made for an earlier drawing. A cut that comes back sets the slider to its
+      number of stencils. Undoing or redoing a stroke or Clear leaves the slider alone.
+    - The last drawing that was cleared is kept, even on leaving, with any cut that was offered
+      with it. While the easel is blank, Bring it back takes Clear's place, and restores both.
+      Undoing Clear doesn't change what's kept, and redoing it keeps that drawing again.
+    - Only editing Title changes the title, so Undo and Redo never do. While the focus is in Title,
+      Ctrl+Z and Ctrl+Shift+Z only edit its text. Anywhere else in the workshop, they do just what
+      the Undo and Redo buttons do.
+    - Tabs share one drawing, and a change in one empties the others' Undo and Redo. In a tab that
+      has missed a change, a stroke adds to the newest drawing, and Clear, Bring it back, Undo,
+      Redo and Cut only catch it up. So no control replaces a drawing or a cut that its tab hasn't
+      shown.
+
+### The page
+
+12. **The game's name,** in the header, leads to the first unsolved puzzle, or to the last if
+    they're all solved.
+13. **Sound.** Moves and wins are heard while Sound is on, but Undo and Redo make no sound. No note
+    plays while it's off, and turning it off cuts short any that have begun. The chime comes at the
+    run's end. With reduced motion there's no run unless it's asked for, and the chime follows the
+    winning move.
+14. **Nothing shifts under a press.** A press never makes the wall or the cards shift under it, on
+    a puzzle or in the workshop, in any window, scrolled or not. Room is kept for a notice, the
+    trace's line and a cut's stencils, whether or not they're showing. A win still brings the wall
+    into view, once the press has ended.
 
 ## Limits
 
@@ -134,7 +169,7 @@ that the browser saves it and reads it back.
 | Only a laid stencil is pinned, and no move shifts, turns or takes off a pinned one. Pin and Unpin change nothing else. Pins never change which doors are open, or whether a game is won. | What Undo, Redo and catching up with another tab do to pins. | game |
 | A slide moves every square of every laid, unpinned stencil by the same step, exactly when all of them would still be on the wall. Otherwise nothing moves. Other stencils stay as they are, and none is turned, laid, taken off or pinned. | That the step is one locker, what's said, and that one Undo puts it back. | game, stencil |
 | Clear leaves the pinned stencils, and puts the rest back as they started. In choosing a stencil, N and Clear skip just the pinned ones, unless all are pinned. A press on a door takes one of the unpinned stencils that lie there, or none if there aren't any. | Which of several stencils a press takes. | game, grip |
-| A hint either unpins a pinned stencil and moves nothing, or lays an unpinned one on a place of the known solution and pins it. It changes no other stencil. While any pinned stencil is on none of those places, a hint can only unpin. | That hints help: there's always one, it picks the stencil and the place that rule 17 says, it leaves a rightly pinned stencil alone, and two for each stencil win. | hints |
+| A hint either unpins a pinned stencil and moves nothing, or lays an unpinned one on a place of the known solution and pins it. It changes no other stencil. While any pinned stencil is on none of those places, a hint can only unpin. | That hints help: there's always one, it picks the stencil and the place that rule 7 says, it leaves a rightly pinned stencil alone, and two for each stencil win. | hints |
 | The trace is exactly the outline of the doors that would be wrong with only the pinned stencils laid. It's the same for any two games with the same picture and pinned stencils. A stencil's sides, and those on the trace, are counted exactly when it's laid and unpinned, and both counts are right. | | tracing, edges |
 | For the difficulty, every side of every door is counted once, and along each the stencils' outlines cancel two at a time. The percentage is the share that cancels, rounded down, and the grades start at exactly 30, 45 and 60%. | | edges, difficulty |
 | In the run, each student has a turn, in order, and flips just their own doors, from left to right, on top of what the others left. The last leaves the picture. A new order has the same students and stencils. | Keeping time. | parade, victory |
@@ -157,16 +192,16 @@ an id of its own. They also check what the page draws and does: dragging, touch,
 the yearbook, the poster's mark, the line under "Solved!", the cards, the trace's lines, the title's
 link, the workshop, and fitting on small screens.
 
-Rules 6 and 15 are tested by examples, and by random moves in two tabs. Rules 9 to 11 and 17 are
+Rules 6 and 10 are tested by examples, and by random moves in two tabs. Rules 7 and 11 are
 tested by examples, and at random against a plain model. A test can't really lose a mouse's release
-or leave the window, so it fires the events that Chromium sends then. For rule 22, a test measures
+or leave the window, so it fires the events that Chromium sends then. For rule 8, a test measures
 where the outlines run. Their colors were only checked by eye.
 
-For rule 23, tests measure the wall, the cards and the page in 16 windows, from 240 to 1920 px wide,
-as what's said and what's offered change. Others press on a scrolled page. Rule 25 is tested with the
+For rule 14, tests measure the wall, the cards and the page in 16 windows, from 240 to 1920 px wide,
+as what's said and what's offered change. Others press on a scrolled page. The keys of rule 11 are tested with the
 focus in Title, on the easel, the slider and the buttons, in the header, and nowhere.
 
-Rule 14 is tested with a stand-in for the speaker, which hears each note. Other tests run the real
+Rule 13 is tested with a stand-in for the speaker, which hears each note. Other tests run the real
 one, but none can hear what comes out of it.
 
 ## Stet's parts

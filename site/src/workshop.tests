@@ -574,7 +574,7 @@ test "the workshop's keys end when it's left, and take one step each on coming b
   expect open_lockers(tab) == (staircase + [11]).sorted()
 }
 
-// The rest is a plain model of README.md's rules 9 to 11, which keeps whole copies.
+// The rest is a plain model of README.md's rule 11, in one tab. It keeps whole copies.
 data ModelCut { link: Text, drawing: List<Int>, count: Int }
 data Work { drawing: List<Int>, cut: ModelCut? = none }
 data ModelStep { before: Work, after: Work, has_cut: Bool = false, kept: Work? = none }
