@@ -1,20 +1,8 @@
 import test_tabs { BrowserTab, css, open_blank_tab, open_tab }
+import ./gestures { drag, point_at, press_at, start_drag, wall }
 import ./player { dotted_lockers, eye, lockers, open_lockers, press_keys, standing_of }
 
 with test_tabs
-
-const wall = css("#wall")
-
-fn carry_from_tray(tab: BrowserTab, name: Str, x: F64, y: F64) {
-  tab.hover("{name}'s stencil")
-  tab.pointer_down()
-  tab.point_at(wall, x, y)
-}
-
-fn press_at(tab: BrowserTab, x: F64, y: F64) {
-  tab.point_at(wall, x, y)
-  tab.pointer_down()
-}
 
 // Cleo's stencil is two doors square, and this lays it on these lockers.
 const at_first: List<Int> = [23, 24, 33, 34]
@@ -27,9 +15,9 @@ fn with_cleo_laid() -> BrowserTab {
 
 test "the doors follow a drag from the tray, which is one move" {
   tab = open_tab("/")
-  carry_from_tray(tab, "Cleo", 720.0, 180.0)
+  start_drag(tab, :card("Cleo"), :wall(720.0, 180.0))
   expect open_lockers(tab) == [17, 18, 27, 28]
-  tab.point_at(wall, 10.0, 990.0)
+  point_at(tab, :wall(10.0, 990.0))
   tab.pointer_up()
   expect open_lockers(tab) == [81, 82, 91, 92] and tab.count(css(".carried")) == 0
   tab.click("Undo")
@@ -38,24 +26,19 @@ test "the doors follow a drag from the tray, which is one move" {
 
 test "a stencil on the wall stays under the point that it was grabbed by" {
   tab = with_cleo_laid()
-  press_at(tab, 390.0, 210.0)
-  tab.point_at(wall, 690.0, 310.0)
-  tab.pointer_up()
+  drag(tab, :wall(390.0, 210.0), :wall(690.0, 310.0))
   expect open_lockers(tab) == [36, 37, 46, 47]
 }
 
 test "a stencil that's dragged off the wall goes back to its student" {
   tab = with_cleo_laid()
-  press_at(tab, 300.0, 300.0)
-  tab.point_at(wall, 1200.0, 300.0)
-  tab.pointer_up()
+  drag(tab, :wall(300.0, 300.0), :wall(1200.0, 300.0))
   expect open_lockers(tab) == [] and tab.count(css(".holder.away")) == 0
 }
 
 test "a drag that never reaches the wall isn't a move" {
   tab = open_tab("/")
-  carry_from_tray(tab, "Ben", 1200.0, 900.0)
-  tab.pointer_up()
+  drag(tab, :card("Ben"), :wall(1200.0, 900.0))
   expect open_lockers(tab) == [] and tab.is_disabled("Undo")
 }
 
@@ -63,10 +46,10 @@ test "one tap chooses a stencil, a tap on bare lockers lays it, and another turn
   tab = with_cleo_laid()
   tab.click("Take off")
   tab.click("Ada's stencil")
-  press_at(tab, 510.0, 510.0)
+  press_at(tab, :wall(510.0, 510.0))
   tab.pointer_up()
   expect open_lockers(tab)[..6] == lockers(0, ["....##", "...####"])
-  press_at(tab, 510.0, 510.0)
+  press_at(tab, :wall(510.0, 510.0))
   tab.pointer_up()
   expect open_lockers(tab)[..12] == lockers(2, ["...####", ".########"])
 }
@@ -81,7 +64,7 @@ test "a click and Enter each turn the chosen stencil once in the tray" {
 
 test "a stencil can be turned in the middle of a drag" {
   tab = open_tab("/")
-  carry_from_tray(tab, "Ada", 500.0, 500.0)
+  start_drag(tab, :card("Ada"), :wall(500.0, 500.0))
   tab.press("r")
   tab.pointer_up()
   expect dotted_lockers(tab) == [35, 36, 44, 47, 54, 57, 65, 66]
@@ -90,19 +73,16 @@ test "a stencil can be turned in the middle of a drag" {
 test "a small stencil can be pulled out from under the chosen one" {
   tab = with_cleo_laid()
   press_keys(tab, "right right n up")
-  press_at(tab, 500.0, 300.0)
-  tab.point_at(wall, 100.0, 100.0)
-  tab.pointer_up()
+  drag(tab, :wall(500.0, 300.0), :wall(100.0, 100.0))
   expect open_lockers(tab)[..4] == [1, 2, 5, 6]
 }
 
 test "Escape cancels a drag, and Undo ends one" {
   tab = with_cleo_laid()
   key = each("escape", "ctrl+z")
-  press_at(tab, 300.0, 300.0)
-  tab.point_at(wall, 800.0, 800.0)
+  start_drag(tab, :wall(300.0, 300.0), :wall(800.0, 800.0))
   tab.press(key)
-  tab.point_at(wall, 700.0, 700.0)
+  point_at(tab, :wall(700.0, 700.0))
   tab.pointer_up()
   expect open_lockers(tab) == if key == "escape" { at_first } else { [] }
 }
@@ -110,13 +90,13 @@ test "Escape cancels a drag, and Undo ends one" {
 test "a drag over the winning place only wins if it's let go there" {
   (tab, marks) = (open_tab("/"), open_tab("/puzzles"))
   press_keys(tab, "r up left left n up right down")
-  carry_from_tray(tab, "Cleo", 500.0, 500.0)
+  start_drag(tab, :card("Cleo"), :wall(500.0, 500.0))
   expect open_lockers(tab) == eye() and standing_of(tab) == "That's it. Let go!"
   expect not tab.is_visible("Solved!")
   expect marks.texts(css(".tally")) == ["0 of 24 solved, 0 without a hint"]
 
   stays = each(true, false)
-  if not stays { tab.point_at(wall, 100.0, 100.0) }
+  if not stays { point_at(tab, :wall(100.0, 100.0)) }
   tab.pointer_up()
   expect tab.is_visible("Solved!") == stays
   tab.click("Puzzles")
@@ -138,8 +118,7 @@ test "a second finger is ignored, and an interrupted touch changes nothing" {
 test "a key that makes a move ends a drag" {
   tab = with_cleo_laid()
   press_keys(tab, "right ctrl+z")
-  press_at(tab, 300.0, 300.0)
-  tab.point_at(wall, 800.0, 800.0)
+  start_drag(tab, :wall(300.0, 300.0), :wall(800.0, 800.0))
   tab.press(each("right", "ctrl+shift+z"))
   tab.pointer_up()
   expect open_lockers(tab) == [24, 25, 34, 35]
@@ -147,7 +126,7 @@ test "a key that makes a move ends a drag" {
 
 test "the held stencil stays the chosen one" {
   tab = open_tab("/")
-  carry_from_tray(tab, "Cleo", 720.0, 180.0)
+  start_drag(tab, :card("Cleo"), :wall(720.0, 180.0))
   tab.press("n")
   tab.pointer_up()
   expect tab.texts(css(".holder[aria-current]")) == ["Cleo"]
@@ -165,8 +144,7 @@ test "a touch from the tray that's interrupted lays nothing" {
 
 test "an interrupted touch doesn't end the mouse's drag" {
   tab = with_cleo_laid()
-  press_at(tab, 300.0, 300.0)
-  tab.point_at(wall, 900.0, 900.0)
+  start_drag(tab, :wall(300.0, 300.0), :wall(900.0, 900.0))
   tab.finger_down(wall, 100.0, 100.0)
   tab.cancel_touch()
   tab.pointer_up()
@@ -175,7 +153,7 @@ test "an interrupted touch doesn't end the mouse's drag" {
 
 test "a right click lays nothing" {
   tab = open_tab("/")
-  tab.point_at(wall, 500.0, 500.0)
+  point_at(tab, :wall(500.0, 500.0))
   tab.right_click(wall)
   expect open_lockers(tab) == []
 }
@@ -198,7 +176,7 @@ test "a turned stencil is drawn over the doors that it flips" {
 
 test "the keys still work after a button has disabled itself" {
   tab = with_cleo_laid()
-  tab.point_at(wall, 0.5, 0.5)  // This moves the test to Chromium, where the focus is real.
+  point_at(tab, :wall(0.5, 0.5))  // This moves the test to Chromium, where the focus is real.
   tab.click("Take off")
   tab.press("up")
   expect open_lockers(tab) == at_first
@@ -208,21 +186,21 @@ test "a drag whose release is lost ends, and changes nothing" {
   tab = with_cleo_laid()
   source = each(wall, "Cleo's stencil")
   if source == wall {
-    press_at(tab, 300.0, 300.0)
+    press_at(tab, :wall(300.0, 300.0))
   } else {
-    carry_from_tray(tab, "Cleo", 500.0, 500.0)
+    start_drag(tab, :card("Cleo"), :wall(500.0, 500.0))
   }
 
-  tab.point_at(wall, 900.0, 900.0)
+  point_at(tab, :wall(900.0, 900.0))
   expect open_lockers(tab) == [89, 90, 99, 100]
   tab.fire_event(source, "lostpointercapture")
-  tab.point_at(wall, 700.0, 700.0)
+  point_at(tab, :wall(700.0, 700.0))
   expect open_lockers(tab) == at_first and tab.count(css(".carried")) == 0
 }
 
 test "a pointer that presses again gives up the stencil that it held" {
   tab = open_tab("/")
-  carry_from_tray(tab, "Cleo", 900.0, 900.0)
+  start_drag(tab, :card("Cleo"), :wall(900.0, 900.0))
   tab.fire_event("Ben's stencil", "pointerdown")
   expect open_lockers(tab) == [] and tab.texts(css(".holder[aria-current]")) == ["Ben"]
 }

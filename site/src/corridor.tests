@@ -1,9 +1,7 @@
 // A press can't shift the wall or the cards if nothing but the window decides where they are.
 import test_tabs { BoundingBox, BrowserTab, css, open_tab, wait }
-import ./player {
-  Spot, card_spot, draw_across, locker_spot, notice_of, point_at_spot, press_keys, scroll_to_bottom,
-  standing_of, trace_line,
-}
+import ./gestures { Spot, drag, on_screen, point_at, press_at, scroll_to_bottom }
+import ./player { notice_of, press_keys, standing_of, trace_line }
 
 with test_tabs
 
@@ -39,7 +37,7 @@ test "in any window, nothing that's done in the workshop moves the wall" {
   at_first = layouts(tab)
   tab.type("Stencils", "8")
   expect_layouts(tab, at_first)
-  for first in [21, 31, 41] { draw_across(tab, first, first + 9) }
+  for first in [21, 31, 41] { drag(tab, :locker(first), :locker(first + 9)) }
   tab.type("Title", "W".repeat(40))
   expect_layouts(tab, at_first)
   for count in 2..=8 {
@@ -57,7 +55,7 @@ test "in any window, nothing that's done in the workshop moves the wall" {
 
 test "in any window, a cut's stencils and buttons fit the room that's kept for them" {
   tab = open_tab("/make")
-  for first in [21, 31, 41] { draw_across(tab, first, first + 9) }
+  for first in [21, 31, 41] { drag(tab, :locker(first), :locker(first + 9)) }
   tab.type("Stencils", each("2", "8"))
   tab.click("Cut into stencils")
   wait(1s)
@@ -103,10 +101,10 @@ test "in any window, nothing that's said about a puzzle moves the wall or the ca
 fn expect_still_under(tab: BrowserTab, spot: Spot) {
   pressable = css("#wall, .holder")
   before = tab.bounding_boxes(pressable)
-  point_at_spot(tab, spot)
-  tab.pointer_down()
+  (start, end) = (on_screen(tab, spot), on_screen(tab, spot, right: 30.0))
+  press_at(tab, start)
   expect tab.bounding_boxes(pressable) == before
-  point_at_spot(tab, Spot { ..spot, x: spot.x + 30.0 })
+  point_at(tab, end)
   expect tab.bounding_boxes(pressable) == before
   tab.pointer_up()
   expect tab.bounding_boxes(pressable) == before
@@ -123,6 +121,6 @@ test "on a scrolled page, the wall and the cards hold still under a press that e
     press_keys(tab, "up " + "shift+left ".repeat(9))
     expect notice_of(tab) != ""
     scroll_to_bottom(tab)
-    expect_still_under(tab, if is_on_card { card_spot(tab, "Hugo") } else { locker_spot(tab, 95) })
+    expect_still_under(tab, if is_on_card { :card("Hugo") } else { :locker(95) })
   }
 }

@@ -1,5 +1,5 @@
 import test_tabs { BrowserTab, css, open_blank_tab, open_tab }
-import ./player { attempt_of, homemade_keys, homemade_link, eye_keys, press_keys, take_hints }
+import ./player { attempt_of, eye_keys, homemade_keys, homemade_link, press_keys, take_hints }
 
 with test_tabs
 

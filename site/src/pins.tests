@@ -1,9 +1,10 @@
 // Pinning stencils on the page.
 import random
 import test_tabs { BrowserTab, css, open_blank_tab, open_tab }
+import ./gestures { drag, press_at, start_drag }
 import ./player {
-  attempt_of, chosen_name, homemade_link, notice_of, open_lockers, pinned_initials, point_at_locker,
-  press_keys, saved_after, take_hints,
+  attempt_of, chosen_name, homemade_link, notice_of, open_lockers, pinned_initials, press_keys,
+  saved_after, take_hints,
 }
 
 with test_tabs
@@ -17,12 +18,6 @@ fn with_ada_pinned() -> BrowserTab {
   tab = open_tab(homemade_link)
   press_keys(tab, "up p")
   tab
-}
-
-fn drag_to(tab: BrowserTab, locker: Int) {
-  tab.pointer_down()
-  point_at_locker(tab, locker)
-  tab.pointer_up()
 }
 
 test "only a laid stencil can be pinned, and Pin and Unpin are each a step" {
@@ -57,23 +52,17 @@ test "no key, button, tap or drag moves a pinned stencil, and trying is no step"
       "click" => tab.click("Ada's stencil")
       "tap" => tab.tap("Ada's stencil")
       "card" => {
-        tab.hover("Ada's stencil")
-        tab.pointer_down()
-        point_at_locker(tab, 78)
+        start_drag(tab, :card("Ada"), :locker(78))
         expect open_lockers(tab) == adas_place and tab.count(css(".carried")) == 0
         tab.pointer_up()
       }
       "held" => {
-        tab.hover("Ada's stencil")
-        tab.pointer_down()
+        press_at(tab, :card("Ada"))
         tab.press("r")
         expect tab.count(css(".carried")) == 0
         tab.pointer_up()
       }
-      "wall" => {
-        point_at_locker(tab, 34)
-        drag_to(tab, 78)
-      }
+      "wall" => { drag(tab, :locker(34), :locker(78)) }
       else => tab.press(gesture)
     }
 
@@ -95,8 +84,7 @@ test "N, a press on the wall and Clear all pass over a pinned stencil" {
   }
 
   expect open_lockers(tab) == adas_place
-  point_at_locker(tab, 34)
-  drag_to(tab, 34)
+  drag(tab, :locker(34), :locker(34))
   expect tab.count(css(".holder.away")) == 2 and not open_lockers(tab).has(34)
   tab.click("Clear")
   expect open_lockers(tab) == adas_place and chosen_name(tab) == "Ben" and tab.is_disabled("Clear")
@@ -107,8 +95,7 @@ test "N, a press on the wall and Clear all pass over a pinned stencil" {
 test "a drag takes the stencil that's under the chosen, pinned one" {
   tab = open_tab(homemade_link)
   press_keys(tab, "n up n up p")
-  point_at_locker(tab, 34)
-  drag_to(tab, 39)
+  drag(tab, :locker(34), :locker(39))
   expect chosen_name(tab) == "Ben" and notice_of(tab) == ""
   expect open_lockers(tab).filter(number => (number - 1) % 10 < 5) == adas_place
 }
@@ -129,9 +116,7 @@ test "Clear chooses the first unpinned stencil, and N visits them all once all a
 test "P ends a drag, and pins the stencil where the drag began" {
   tab = open_tab(homemade_link)
   tab.press("up")
-  point_at_locker(tab, 34)
-  tab.pointer_down()
-  point_at_locker(tab, 78)
+  start_drag(tab, :locker(34), :locker(78))
   tab.press("p")
   tab.pointer_up()
   expect open_lockers(tab) == adas_place and pinned_initials(tab) == "A"

@@ -45,10 +45,6 @@ pub fn press_keys(tab: BrowserTab, keys: Str) {
   for key in keys.words() { tab.press(key) }
 }
 
-pub fn point_at_locker(tab: BrowserTab, number: Int) {
-  tab.point_at(css("#wall"), F64((number - 1) % 10 * 100 + 50), F64((number - 1) / 10 * 100 + 50))
-}
-
 // The first letters of the students whose stencils are pinned.
 pub fn pinned_initials(tab: BrowserTab) -> Text {
   tab.texts(css(".holder[aria-description*=pinned]")).map(name => name[..1]).join("")
@@ -79,45 +75,6 @@ pub fn saved_after(keys: Str) -> Text? {
   press_keys(elsewhere, keys)
   elsewhere.stored(:local, "progress")
 }
-
-// A place on the screen, in pixels. Unlike a target, it stays where it is if the page shifts.
-pub data Spot { x: F64, y: F64 }
-
-pub fn locker_spot(tab: BrowserTab, number: Int) -> Spot {
-  wall = tab.bounding_box(css("#wall"))
-  Spot {
-    x: wall.x + (F64((number - 1) % 10) + 0.5) * wall.width / 10.0,
-    y: wall.y + (F64((number - 1) / 10) + 0.5) * wall.height / 10.0,
-  }
-}
-
-pub fn card_spot(tab: BrowserTab, name: Str) -> Spot {
-  card = tab.bounding_box("{name}'s stencil")
-  Spot { x: card.x + card.width / 2.0, y: card.y + card.height / 2.0 }
-}
-
-pub fn point_at_spot(tab: BrowserTab, spot: Spot) {
-  whole = tab.bounding_box(css("html"))
-  tab.point_at(css("html"), spot.x - whole.x, spot.y - whole.y)
-}
-
-pub fn drag_straight(tab: BrowserTab, from: Spot, to: Spot) {
-  point_at_spot(tab, from)
-  tab.pointer_down()
-  point_at_spot(tab, to)
-  tab.pointer_up()
-}
-
-// The mouse slips by a pixel while its button is down.
-pub fn click_and_slip(tab: BrowserTab, spot: Spot) {
-  drag_straight(tab, spot, Spot { ..spot, x: spot.x + 1.0 })
-}
-
-pub fn draw_across(tab: BrowserTab, from: Int, to: Int) {
-  drag_straight(tab, locker_spot(tab, from), locker_spot(tab, to))
-}
-
-pub fn scroll_to_bottom(tab: BrowserTab) { tab.scroll_by(css("#wall"), 0.0, 5000.0) }
 
 pub fn lockers_from(first: Int, last: Int) -> List<Int> {
   List.filled_by(last - first + 1, index => first + index)

@@ -1,9 +1,8 @@
 // One puzzle that's open in two tabs.
 import random
 import test_tabs { BrowserTab, css, open_tab }
-import ./player {
-  attempt_of, eye, eye_keys, open_lockers, pinned_initials, press_keys, take_hints, unpin_all,
-}
+import ./gestures { press_at }
+import ./player { attempt_of, eye, eye_keys, open_lockers, pinned_initials, press_keys, take_hints, unpin_all }
 
 with test_tabs
 
@@ -73,8 +72,7 @@ test "Undo can't take back another tab's move, but outlasts a move in another pu
 
 test "another tab's move ends a drag" {
   (first, second) = two_tabs()
-  first.point_at(css("#wall"), 500.0, 500.0)
-  first.pointer_down()
+  press_at(first, :wall(500.0, 500.0))
   expect open_lockers(first).size == 44
   press_keys(second, "n n up")
   first.pointer_up()

@@ -1,8 +1,9 @@
 // Sliding the laid stencils together on the page.
 import test_tabs { BrowserTab, css, open_tab }
+import ./gestures { start_drag }
 import ./player {
-  attempt_of, chosen_name, homemade_link, notice_of, open_lockers, pinned_initials, point_at_locker,
-  press_keys, saved_after, take_hints, trace_line,
+  attempt_of, chosen_name, homemade_link, notice_of, open_lockers, pinned_initials, press_keys,
+  saved_after, take_hints, trace_line,
 }
 
 with test_tabs
@@ -81,19 +82,13 @@ test "a stencil as wide as the wall only slides up and down, as far as the edge"
   }
 }
 
-fn start_drag(tab: BrowserTab, from: Int, to: Int) {
-  point_at_locker(tab, from)
-  tab.pointer_down()
-  point_at_locker(tab, to)
-  expect open_lockers(tab).has(to)
-}
-
 test "a slide ends a drag, and starts from where the drag began" {
   tab = open_tab(homemade_link)
   tab.click("Trace what's left")
   press_keys(tab, "up shift+left")
   expect trace_line(tab) == "Trace: 20 sides · 3 of Ada's 12 lie on it"
-  start_drag(tab, 33, 78)
+  start_drag(tab, :locker(33), :locker(78))
+  expect open_lockers(tab).has(78)
   tab.press("shift+right")
   expect open_lockers(tab) == adas_place and tab.count(css(".carried")) == 0
   tab.pointer_up()
@@ -104,7 +99,8 @@ test "a slide ends a drag, and starts from where the drag began" {
 test "a slide with no room ends a drag too" {
   tab = after("up left left")
   before = open_lockers(tab)
-  start_drag(tab, 32, 78)
+  start_drag(tab, :locker(32), :locker(78))
+  expect open_lockers(tab).has(78)
   tab.press("shift+left")
   tab.pointer_up()
   expect open_lockers(tab) == before and notice_of(tab) == no_room
@@ -112,7 +108,8 @@ test "a slide with no room ends a drag too" {
 
 test "with nothing laid, a slide doesn't even end a drag" {
   tab = open_tab(homemade_link)
-  start_drag(tab, 78, 34)
+  start_drag(tab, :locker(78), :locker(34))
+  expect open_lockers(tab).has(34)
   tab.press("shift+left")
   tab.pointer_up()
   expect open_lockers(tab) == adas_place and notice_of(tab) == ""

@@ -1,4 +1,5 @@
 import test_tabs { BrowserTab, css, open_blank_tab, open_tab }
+import ./gestures { point_at, press_at, wall }
 import ./player { attempt_of, homemade_link, notice_of, press_keys, take_hints, trace_line }
 import ./samples { stencil_of }
 
@@ -80,15 +81,14 @@ test "the trace doesn't tell that a pinned stencil is out of its known place" {
 test "the count and the lit sides follow a drag, and the trace holds still" {
   tab = tracing_on(homemade_link)
   whole = traced(tab)
-  tab.hover("Ada's stencil")
-  tab.pointer_down()
+  press_at(tab, :card("Ada"))
   for (x, count) in [(350.0, 10), (250.0, 3)] {
-    tab.point_at(css("#wall"), x, 350.0)
+    point_at(tab, :wall(x, 350.0))
     expect trace_line(tab) == "Trace: 20 sides · {count} of Ada's 12 lie on it"
     expect lit(tab).size == count and traced(tab) == whole
   }
 
-  if each(false, true) { tab.press("escape") } else { tab.point_at(css("#wall"), 1200.0, 350.0) }
+  if each(false, true) { tab.press("escape") } else { point_at(tab, :wall(1200.0, 350.0)) }
   expect trace_line(tab) == "Trace: 20 sides" and lit(tab) == []
 }
 
@@ -97,7 +97,7 @@ test "the wall, the trace's line and all eight stencils fit on the screen togeth
   tab = tracing_on("/puzzles/24")
   tab.resize(width, height)
   press_keys(tab, "up p left")
-  tab.scroll_by(css("#wall"), 0.0, -1000.0)
+  tab.scroll_by(wall, 0.0, -1000.0)
   expect tab.bounding_boxes(css("#wall, .holder, .tools, #trace-length, #notice"))
     .all(box => box.y + box.height <= F64(height))
 
@@ -109,7 +109,7 @@ test "the wall, the trace's line and all eight stencils fit on the screen togeth
 
 // How far inside its stencil's box each outline runs, in hundredths of a door.
 fn insets(tab: BrowserTab) -> List<F64> {
-  door = tab.bounding_box(css("#wall")).width / 10.0
+  door = tab.bounding_box(wall).width / 10.0
   films = tab.bounding_boxes(css(".laid .film"))
   var found = List<F64>()
   for index, rim in tab.bounding_boxes(css(".laid .rim")) {

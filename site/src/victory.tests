@@ -1,4 +1,5 @@
 import test_tabs { BrowserTab, becomes_true, css, open_blank_tab, open_tab, wait }
+import ./gestures { wall }
 import ./player { eye, eye_keys, open_lockers, press_keys, take_hints }
 
 with test_tabs
@@ -74,8 +75,8 @@ test "the run shows the player's own arrangement" {
 }
 
 fn shows_whole_wall(tab: BrowserTab, height: Int) -> Bool {
-  wall = tab.bounding_box(css("#wall"))
-  wall.y.round() >= 0.0 and (wall.y + wall.height).round() <= F64(height)
+  box = tab.bounding_box(wall)
+  box.y.round() >= 0.0 and (box.y + box.height).round() <= F64(height)
 }
 
 test "the run is in view on a phone that's held sideways" {
@@ -95,7 +96,7 @@ test "on any screen, a win and each new run bring the whole wall into view" {
   take_hints(tab, 8)
   expect shows_whole_wall(tab, height)
 
-  tab.scroll_by(css("#wall"), 0.0, 1000.0)
+  tab.scroll_by(wall, 0.0, 1000.0)
   tab.click("Run in a new order")
   expect shows_whole_wall(tab, height)
 }

@@ -1,19 +1,20 @@
 import json
 import random
 import test_tabs { BrowserTab, css, open_tab, wait }
+import ./gestures {
+  click_and_slip, drag, on_screen, point_at, press_at, scroll_to_bottom, start_drag, wall,
+}
 import ./player {
-  click_and_slip, dotted_lockers, draw_across, locker_spot, lockers, lockers_from, open_lockers,
-  press_keys, scroll_to_bottom, standing_of, take_hints,
+  dotted_lockers, lockers, lockers_from, open_lockers, press_keys, standing_of, take_hints,
 }
 
 with test_tabs
 
-const surface = css("#wall")
 const staircase: List<Int> = [1, 2, 12, 13, 23, 24, 34, 35]
 
 fn with_a_staircase() -> BrowserTab {
   tab = open_tab("/make")
-  tab.focus(surface)
+  tab.focus(wall)
   press_keys(tab, "up left " + "space right space down ".repeat(4))
   tab
 }
@@ -60,7 +61,7 @@ test "a cut isn't offered for another picture of the same size" {
   tab = with_a_staircase()
   cut_in_two(tab)
   expect tab.is_visible("Play it")
-  tab.focus(surface)
+  tab.focus(wall)
   press_keys(tab, "space up space")
   expect open_lockers(tab) == [1, 2, 12, 13, 23, 24, 34, 45] and not tab.is_visible("Play it")
 }
@@ -69,16 +70,16 @@ test "Undo can't erase what was drawn in another tab" {
   first = with_a_staircase()
   expect not first.is_disabled("Undo")
   second = open_tab("/make")
-  second.focus(surface)
+  second.focus(wall)
   press_keys(second, "down space")
   expect open_lockers(first) == (staircase + [11]).sorted() and first.is_disabled("Undo")
 }
 
 test "a second finger doesn't draw, and an interrupted stroke is kept" {
   tab = open_tab("/make")
-  tab.finger_down(surface, 50.0, 50.0)
-  tab.finger_down(surface, 950.0, 950.0, finger: 2)
-  tab.finger_move(surface, 250.0, 50.0)
+  tab.finger_down(wall, 50.0, 50.0)
+  tab.finger_down(wall, 950.0, 950.0, finger: 2)
+  tab.finger_move(wall, 250.0, 50.0)
   tab.finger_up(finger: 2)
   tab.cancel_touch()
   tab.reload()
@@ -87,13 +88,8 @@ test "a second finger doesn't draw, and an interrupted stroke is kept" {
 
 test "a quick stroke leaves no gaps, and one from an open door shuts doors" {
   tab = open_tab("/make")
-  for (from, to) in [(550.0, 1300.0), (750.0, 250.0)] {
-    tab.point_at(surface, from, 150.0)
-    tab.pointer_down()
-    tab.point_at(surface, to, 150.0)
-    tab.pointer_up()
-  }
-
+  drag(tab, :locker(16), :wall(1300.0, 150.0))
+  drag(tab, :locker(18), :locker(13))
   expect open_lockers(tab) == [19, 20]
   tab.click("Undo")
   expect open_lockers(tab) == [16, 17, 18, 19, 20]
@@ -102,7 +98,7 @@ test "a quick stroke leaves no gaps, and one from an open door shuts doors" {
 test "a tab that missed another's drawing doesn't save over it" {
   tab = open_tab("/make", browser: "asleep")
   tab.store(:local, "project", with_a_staircase().stored(:local, "project"), is_heard: false)
-  tab.press_in(surface, "down")
+  tab.press_in(wall, "down")
   tab.press("space")
   tab.reload()
   expect open_lockers(tab) == (staircase + [11]).sorted()
@@ -132,12 +128,12 @@ test "no control loses a door or a cut that its tab hasn't shown" {
   tab.type("Stencils", "2")
   elsewhere = open_tab("/make", browser: "elsewhere")
   elsewhere.store(:local, "project", tab.stored(:local, "project"))
-  elsewhere.press_in(surface, "down")
+  elsewhere.press_in(wall, "down")
   elsewhere.press("space")
   cut_in_two(elsewhere)
 
   use = Use.all[each(0..Use.all.size)]
-  if use is :stroke | :stroke_under_way { tab.point_at(surface, 950.0, 950.0) }
+  if use is :stroke | :stroke_under_way { point_at(tab, :locker(100)) }
   if use is :stroke_under_way { tab.pointer_down() }
   tab.store(
     :local,
@@ -146,16 +142,16 @@ test "no control loses a door or a cut that its tab hasn't shown" {
     is_heard: use is :stroke_under_way,
   )
   match use {
-    :key => tab.press_in(surface, "space")
+    :key => tab.press_in(wall, "space")
     :stroke | :stroke_under_way => {
       if use is :stroke { tab.pointer_down() }
-      tab.point_at(surface, 850.0, 950.0)
+      point_at(tab, :locker(99))
       tab.pointer_up()
     }
     :undo => tab.click("Undo")
     :redo => tab.click("Redo")
-    :undo_key => tab.press_in(surface, "ctrl+z")
-    :redo_key => tab.press_in(surface, "ctrl+shift+z")
+    :undo_key => tab.press_in(wall, "ctrl+z")
+    :redo_key => tab.press_in(wall, "ctrl+shift+z")
     :clear => tab.click("Clear")
     :cut => tab.click("Cut into stencils")
     :title => tab.type("Title", "Stairs")
@@ -170,9 +166,7 @@ test "no control loses a door or a cut that its tab hasn't shown" {
 
 test "a stroke is kept though its release never comes" {
   tab = open_tab("/make")
-  tab.point_at(surface, 50.0, 50.0)
-  tab.pointer_down()
-  tab.point_at(surface, 350.0, 50.0)
+  start_drag(tab, :locker(1), :locker(4))
   expect open_lockers(tab) == [1, 2, 3, 4]
   tab.reload()
   expect open_lockers(tab) == [1, 2, 3, 4]
@@ -181,24 +175,22 @@ test "a stroke is kept though its release never comes" {
 // The browser takes the pointer from an element when it finds that the button is no longer down.
 test "a mouse whose release was lost stops drawing" {
   tab = open_tab("/make")
-  tab.point_at(surface, 50.0, 50.0)
-  tab.pointer_down()
-  tab.fire_event(surface, "lostpointercapture")
-  tab.point_at(surface, 350.0, 50.0)
+  press_at(tab, :locker(1))
+  tab.fire_event(wall, "lostpointercapture")
+  point_at(tab, :locker(4))
   expect open_lockers(tab) == [1]
 }
 
 test "what a stroke has drawn stays, and is one step to undo, however the stroke ends" {
   tab = with_a_staircase()
-  tab.point_at(surface, 750.0, 950.0)
-  tab.pointer_down()
-  for x in [850.0, 950.0] {
-    tab.point_at(surface, x, 950.0)
+  press_at(tab, :locker(98))
+  for locker in [99, 100] {
+    point_at(tab, :locker(locker))
     expect open_lockers(open_tab("/make")) == open_lockers(tab)
   }
 
   ending = each("pointerup", "pointercancel", "lostpointercapture", "pointerdown")
-  tab.fire_event(surface, ending)
+  tab.fire_event(wall, ending)
   tab.pointer_up()
   if ending == "pointerdown" { tab.click("Undo") }  // That press began a stroke of its own.
   expect open_lockers(tab) == staircase + [98, 99, 100]
@@ -220,7 +212,7 @@ test "no key in a field or on the easel replaces a cut, though its button does" 
   tab = with_a_staircase()
   cut_in_two(tab)
   chosen = saved_project(tab).last_cut
-  for target in ["Title", "Stencils", surface] {
+  for target in ["Title", "Stencils", wall] {
     for key in ["enter", "space", "space", "escape", "right", "left", "backspace"] {
       tab.press_in(target, key)
     }
@@ -248,13 +240,7 @@ fn block() -> List<Int> { lockers(3, List.filled(4, "..######")) }
 // The block is drawn in four strokes, a row each, from the top.
 fn with_the_block() -> BrowserTab {
   tab = open_tab("/make")
-  for y in [350.0, 450.0, 550.0, 650.0] {
-    tab.point_at(surface, 250.0, y)
-    tab.pointer_down()
-    tab.point_at(surface, 750.0, y)
-    tab.pointer_up()
-  }
-
+  for first in [33, 43, 53, 63] { drag(tab, :locker(first), :locker(first + 5)) }
   tab
 }
 
@@ -294,7 +280,7 @@ test "a cut comes back with its own number of stencils, and a new step empties R
   tab.click("Redo")
   expect tab.value("Stencils") == "5" and offered(tab) == five
   tab.click("Undo")
-  tab.press_in(surface, "space")
+  tab.press_in(wall, "space")
   expect open_lockers(tab) == [1] + block() and tab.is_disabled("Redo") and offered(tab) is none
   tab.click("Undo")
   expect offered(tab) == three
@@ -303,7 +289,7 @@ test "a cut comes back with its own number of stencils, and a new step empties R
 test "undoing a cut brings back one that was made for an earlier drawing" {
   tab = with_a_staircase()
   earlier = cut_into(tab, 2)
-  tab.press_in(surface, "space")
+  tab.press_in(wall, "space")
   _ = cut_into(tab, 3)
   tab.click("Undo")
   expect open_lockers(tab) == staircase + [45] and tab.value("Stencils") == "2"
@@ -350,11 +336,9 @@ test "a cut that finds the same stencils isn't a step" {
 
 test "the rest of a stroke is a new step, if Undo is pressed in the middle of it" {
   tab = with_a_staircase()
-  tab.point_at(surface, 750.0, 950.0)
-  tab.pointer_down()
-  tab.point_at(surface, 850.0, 950.0)
+  start_drag(tab, :locker(98), :locker(99))
   tab.press_in("Undo", "enter")
-  tab.point_at(surface, 950.0, 950.0)
+  point_at(tab, :locker(100))
   tab.pointer_up()
   expect open_lockers(tab) == staircase + [99, 100] and tab.is_disabled("Redo")
   tab.click("Undo")
@@ -399,7 +383,7 @@ test "Bring it back only catches up a tab that missed a change" {
   tab.click("Clear")
   second = open_tab("/make", browser: "elsewhere")
   second.store(:local, "project", tab.stored(:local, "project"))
-  second.focus(surface)
+  second.focus(wall)
   press_keys(second, "right down ".repeat(9) + "space")
   tab.store(:local, "project", second.stored(:local, "project"), is_heard: false)
   tab.click("Bring it back")
@@ -423,10 +407,7 @@ test "a cleared cut outlasts a later one, which Undo then gives back" {
   // The same stroke opens the top row, and then shuts it.
   var later = ""
   for opens in [true, false] {
-    tab.point_at(surface, 50.0, 50.0)
-    tab.pointer_down()
-    tab.point_at(surface, 950.0, 50.0)
-    tab.pointer_up()
+    drag(tab, :locker(1), :locker(10))
     if opens { later = cut_into(tab, 3) }
   }
 
@@ -439,7 +420,7 @@ test "a cleared cut outlasts a later one, which Undo then gives back" {
 test "the last drawing that was cleared is kept through Undo, and Redo clears one again" {
   tab = with_a_staircase()
   tab.click("Clear")
-  tab.press_in(surface, "space")
+  tab.press_in(wall, "space")
   tab.click("Clear")
   for _ in 0..2 { tab.click("Undo") }
   redoes = each(false, true)
@@ -483,10 +464,10 @@ test "the stroke after a cut flips the doors that it was drawn across" {
   (width, height) = each((390, 844), (820, 1100), (960, 900))
   tab = open_tab("/make")
   tab.resize(width, height)
-  draw_across(tab, 21, 30)
+  drag(tab, :locker(21), :locker(30))
   link = cut_into(tab, 3)
   if width == 390 { scroll_to_bottom(tab) }
-  draw_across(tab, 82, 88)
+  drag(tab, on_screen(tab, :locker(82)), :locker(88))
   expect open_lockers(tab) == lockers_from(21, 30) + lockers_from(82, 88)
   tab.click("Undo")
   expect open_lockers(tab) == lockers_from(21, 30) and offered(tab) == link
@@ -495,16 +476,16 @@ test "the stroke after a cut flips the doors that it was drawn across" {
 test "after a cut into eight, a click that slips opens one door" {
   tab = open_tab("/make")
   tab.resize(1366, 620)
-  for first in [21, 31, 41] { draw_across(tab, first, first + 9) }
+  for first in [21, 31, 41] { drag(tab, :locker(first), :locker(first + 9)) }
   _ = cut_into(tab, 8)
-  click_and_slip(tab, locker_spot(tab, 65))
+  click_and_slip(tab, :locker(65))
   expect open_lockers(tab) == lockers_from(21, 50) + [65]
 }
 
 test "Ctrl+Z and Ctrl+Shift+Z go through strokes and cuts, and leave the title" {
   tab = open_tab("/make")
   tab.type("Title", "cat")
-  draw_across(tab, 11, 20)
+  drag(tab, :locker(11), :locker(20))
   row = lockers_from(11, 20)
   for key in ["ctrl+z", "ctrl+z", "ctrl+shift+z"] {
     tab.press(key)
@@ -521,7 +502,7 @@ test "Ctrl+Z and Ctrl+Shift+Z go through strokes and cuts, and leave the title" 
 
 test "in Title, Ctrl+Z and Ctrl+Shift+Z only edit its text" {
   tab = open_tab("/make")
-  draw_across(tab, 11, 20)
+  drag(tab, :locker(11), :locker(20))
   tab.type("Title", "cat")
   press_keys(tab, "ctrl+z ctrl+z ctrl+z")
   expect open_lockers(tab) == lockers_from(11, 20) and saved_project(tab).title == ""
@@ -536,7 +517,7 @@ test "wherever else the focus is, the keys are Undo and Redo, and none changes t
   set_time_limit(120s)
 
   tab = open_tab("/make")
-  draw_across(tab, 11, 20)
+  drag(tab, :locker(11), :locker(20))
   link = cut_into(tab, 3)
 
   // This leaves the browser some typing of its own to undo, and some to redo.
@@ -544,7 +525,7 @@ test "wherever else the focus is, the keys are Undo and Redo, and none changes t
   press_keys(tab, "home s ctrl+z")
   in_header: List<Text> = ["Open, Shut, Open", "Puzzles", "Make one", "Sound"]
   settings: List<Text> = ["Stencils", "Cut it another way"]
-  others: List<Text> = [surface, "Copy the link", "Play it", "Undo", "Clear", "nowhere"]
+  others: List<Text> = [wall, "Copy the link", "Play it", "Undo", "Clear", "nowhere"]
   for place in in_header + settings + others {
     if place == "nowhere" { tab.click(css("h1")) } else { tab.focus(place) }
 
@@ -569,7 +550,7 @@ test "the workshop's keys end when it's left, and take one step each on coming b
   press_keys(tab, "up ctrl+z ctrl+z")
   expect open_lockers(tab) == []
   tab.click("Make one")
-  tab.focus(surface)
+  tab.focus(wall)
   press_keys(tab, "down space down space ctrl+z")
   expect open_lockers(tab) == (staircase + [11]).sorted()
 }
@@ -615,8 +596,7 @@ fn Model.press(edit self, tab: BrowserTab, press: Press) {
   work = copy @work
   match press {
     :flip => {
-      tab.point_at(surface, 950.0, 950.0)
-      tab.pointer_down()
+      press_at(tab, :locker(100))
       tab.pointer_up()
       others = work.drawing.filter(locker => locker != 100)
       @add(Work { ..work, drawing: if others == work.drawing { others + [100] } else { others } })
