@@ -1,5 +1,8 @@
 import test_tabs { css, open_tab }
-import ./player { dotted_lockers, eye, eye_keys, open_lockers, press_keys, take_hints }
+import ./player {
+  bars_link, chosen_card, chosen_name, dotted_lockers, eye, eye_keys, open_lockers, press_keys,
+  take_hints,
+}
 
 with test_tabs
 
@@ -54,9 +57,8 @@ test "an address with no puzzle says so" {
 }
 
 test "a link holds a whole puzzle" {
-  // These are bars over lockers 1 to 3 and 2 to 4, so 8 of their 16 sides cancel.
-  rest = "0".repeat(24)
-  tab = open_tab("/shared/2-7{rest}-e{rest}?title=Two%20dots")
+  // Of the bars' 16 sides, 8 cancel.
+  tab = open_tab("{bars_link}?title=Two%20dots")
   expect tab.texts(css(".goal")) == ["A homemade puzzle Two dots Junior 50% of the outlines cancel"]
   expect dotted_lockers(tab) == [1, 4]
   take_hints(tab, 2)
@@ -114,7 +116,7 @@ test "random use never breaks the page" {
 test "a tablet that's held upright shows the stencils large enough to make out" {
   tab = open_tab("/puzzles/24")
   tab.resize(820, 1180)
-  expect tab.bounding_box(css(".holder[aria-current] .swatch")).width >= 40.0
+  expect tab.bounding_box(css("{chosen_card} .swatch")).width >= 40.0
 }
 
 // The widths lie on each side of every change of layout.
@@ -143,9 +145,9 @@ test "no click that stays on a puzzle takes its keys away" {
   scenery: List<Text> = [css("header"), css("#wall"), css(".poster")]
   for target in tools + switches + scenery + ["Ben's stencil", "Sound", "Open, Shut, Open"] {
     tab.click(target)
-    chosen = tab.texts(css(".holder[aria-current]"))
+    chosen = chosen_name(tab)
     tab.press("n")
-    expect tab.texts(css(".holder[aria-current]")) != chosen
+    expect chosen_name(tab) != chosen
     press_keys(tab, "n n")
   }
 }

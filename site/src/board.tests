@@ -1,6 +1,9 @@
-import test_tabs { BrowserTab, css, open_blank_tab, open_tab }
+import test_tabs { BrowserTab, css, open_tab }
 import ./gestures { drag, point_at, press_at, start_drag, wall }
-import ./player { dotted_lockers, eye, lockers, open_lockers, press_keys, standing_of }
+import ./player {
+  card_of, chosen_name, dotted_lockers, eye, lockers, open_lockers, open_with_reduced_motion,
+  press_keys, standing_of, tally_of,
+}
 
 with test_tabs
 
@@ -57,9 +60,9 @@ test "one tap chooses a stencil, a tap on bare lockers lays it, and another turn
 test "a click and Enter each turn the chosen stencil once in the tray" {
   tab = open_tab("/")
   tab.click("Ada's stencil")
-  expect tab.attribute("Ada's stencil", "aria-description") == "10 wide and 6 high, off the wall"
+  expect card_of(tab, "Ada") == "10 wide and 6 high, off the wall"
   tab.press("enter")
-  expect tab.attribute("Ada's stencil", "aria-description") == "6 wide and 10 high, off the wall"
+  expect card_of(tab, "Ada") == "6 wide and 10 high, off the wall"
 }
 
 test "a stencil can be turned in the middle of a drag" {
@@ -93,7 +96,7 @@ test "a drag over the winning place only wins if it's let go there" {
   start_drag(tab, :card("Cleo"), :wall(500.0, 500.0))
   expect open_lockers(tab) == eye() and standing_of(tab) == "That's it. Let go!"
   expect not tab.is_visible("Solved!")
-  expect marks.texts(css(".tally")) == ["0 of 24 solved, 0 without a hint"]
+  expect tally_of(marks) == "0 of 24 solved, 0 without a hint"
 
   stays = each(true, false)
   if not stays { point_at(tab, :wall(100.0, 100.0)) }
@@ -129,7 +132,7 @@ test "the held stencil stays the chosen one" {
   start_drag(tab, :card("Cleo"), :wall(720.0, 180.0))
   tab.press("n")
   tab.pointer_up()
-  expect tab.texts(css(".holder[aria-current]")) == ["Cleo"]
+  expect chosen_name(tab) == "Cleo"
 }
 
 test "a touch from the tray that's interrupted lays nothing" {
@@ -159,9 +162,7 @@ test "a right click lays nothing" {
 }
 
 test "a turned stencil is drawn over the doors that it flips" {
-  tab = open_blank_tab()
-  tab.set_reduced_motion(true)
-  tab.visit("/puzzles/2")
+  tab = open_with_reduced_motion("/puzzles/2")
   press_keys(tab, "n up")
   expect open_lockers(tab) == lockers(2, ["....#", "....#", "..###", "....#", "..###"])
   expect (tab.attribute(css(".laid .cutout"), "style") else "").contains("rotate: 90deg")
@@ -202,5 +203,5 @@ test "a pointer that presses again gives up the stencil that it held" {
   tab = open_tab("/")
   start_drag(tab, :card("Cleo"), :wall(900.0, 900.0))
   tab.fire_event("Ben's stencil", "pointerdown")
-  expect open_lockers(tab) == [] and tab.texts(css(".holder[aria-current]")) == ["Ben"]
+  expect open_lockers(tab) == [] and chosen_name(tab) == "Ben"
 }

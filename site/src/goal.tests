@@ -1,5 +1,8 @@
 import test_tabs { BrowserTab, css, open_blank_tab, open_tab }
-import ./player { attempt_of, eye_keys, homemade_keys, homemade_link, press_keys, take_hints }
+import ./player {
+  attempt_of, eye_keys, homemade_code, homemade_keys, homemade_link, press_keys, take_hints,
+  tally_of,
+}
 
 with test_tabs
 
@@ -28,7 +31,7 @@ test "a homemade puzzle's poster has the best mark so far, and each win tells of
   tab.visit("{homemade_link}?title=Another")
   expect mark_on(tab) == star
   tab.click("Puzzles")
-  expect tab.texts(css(".tally")) == ["0 of 24 solved, 0 without a hint"]
+  expect tally_of(tab) == "0 of 24 solved, 0 without a hint"
 }
 
 test "a hint that was undone before a reload leaves a check, on that puzzle alone" {
@@ -55,12 +58,11 @@ test "a win in one tab puts its mark on the other's poster" {
 }
 
 fn with_saved_marks() -> BrowserTab {
-  code = homemade_link.strip_prefix("/shared/") else panic("it's a shared link")
   tab = open_blank_tab()
   tab.store(
     :local,
     "progress",
-    `{"records":{"Hall Monitor":{"mark":"with_hints"},"` + code + `":{"mark":"unaided"}}}`,
+    `{"records":{"Hall Monitor":{"mark":"with_hints"},"` + homemade_code + `":{"mark":"unaided"}}}`,
   )
   tab
 }

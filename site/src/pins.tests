@@ -3,16 +3,13 @@ import random
 import test_tabs { BrowserTab, css, open_blank_tab, open_tab }
 import ./gestures { drag, press_at, start_drag }
 import ./player {
-  attempt_of, chosen_name, homemade_link, notice_of, open_lockers, pinned_initials, press_keys,
-  saved_after, take_hints,
+  adas_place, attempt_of, card_of, cards, chosen_name, homemade_code, homemade_link, notice_of,
+  open_lockers, pinned_initials, press_keys, saved_after, take_hints,
 }
 
 with test_tabs
 
 const refusal = "Ada's stencil is pinned."
-
-// Up lays Ada's stencil on these lockers, which are its known place.
-const adas_place: List<Int> = [23, 24, 25, 33, 34, 35, 43, 44, 45]
 
 fn with_ada_pinned() -> BrowserTab {
   tab = open_tab(homemade_link)
@@ -27,8 +24,7 @@ test "only a laid stencil can be pinned, and Pin and Unpin are each a step" {
   tab.press("up")
   tab.click("Pin")
   expect pinned_initials(tab) == "A"
-  expect tab.attribute("Ada's stencil", "aria-description")
-    == "3 wide and 3 high, pinned at row 3 and column 3"
+  expect card_of(tab, "Ada") == "3 wide and 3 high, pinned at row 3 and column 3"
   tab.click("Unpin")
   for (key, pinned) in [("ctrl+z", "A"), ("ctrl+z", ""), ("ctrl+shift+z", "A")] {
     tab.press(key)
@@ -163,11 +159,14 @@ test "a tab that missed an Unpin only catches up, and doesn't say that it's pinn
 }
 
 test "a wall from before pins has none, and nor has a saved stencil that's off the wall" {
-  code = homemade_link.strip_prefix("/shared/") else panic("it's a shared link")
   ada = `{"pose":{"turns":1,"column":2,"row":2},"is_laid":true}`
   ben = each(`{"pose":{},"is_laid":false}`, `{"pose":{},"is_laid":false,"is_pinned":true}`)
   tab = open_blank_tab()
-  tab.store(:local, "progress", `{"records":{"` + code + `":{"layout":` + "[{ada},{ben}]" + `}}}`)
+  tab.store(
+    :local,
+    "progress",
+    `{"records":{"` + homemade_code + `":{"layout":` + "[{ada},{ben}]" + `}}}`,
+  )
   tab.visit(homemade_link)
   expect open_lockers(tab) == adas_place and pinned_initials(tab) == ""
 }
@@ -209,14 +208,13 @@ test "of twins on one place, a pinned one has first claim to it, and then the ea
   piled = "2 wide and 2 high, at row 3 and column 3"
   tab.click("Hint")
   expect open_lockers(tab) == [23, 24, 27, 28, 33, 34, 37, 38] and pinned_initials(tab) == "AB"
-  expect tab.attribute("Ada's stencil", "aria-description")
-    == "2 wide and 2 high, pinned at row 3 and column 7"
+  expect card_of(tab, "Ada") == "2 wide and 2 high, pinned at row 3 and column 7"
   tab.click("Undo")
-  expect tab.attribute("Ada's stencil", "aria-description") == piled and pinned_initials(tab) == "B"
+  expect card_of(tab, "Ada") == piled and pinned_initials(tab) == "B"
   tab.press("p")
   tab.click("Hint")
   expect notice_of(tab) == "The known solution has Ben's stencil elsewhere."
-  expect tab.attribute("Ben's stencil", "aria-description") == piled and pinned_initials(tab) == "A"
+  expect card_of(tab, "Ben") == piled and pinned_initials(tab) == "A"
   expect open_lockers(tab) == []
 }
 
@@ -247,12 +245,6 @@ test "the tools keep to one row at any width, whether they offer Pin or Unpin" {
   }
 }
 
-fn cards(tab: BrowserTab) -> List<Text> {
-  ["Ada", "Ben", "Cleo"].map(name => {
-    tab.attribute("{name}'s stencil", "aria-description") else panic("a card has a description")
-  })
-}
-
 test "whatever two tabs press, a stencil that stays pinned stays where it is" {
   set_time_limit(120s)
 
@@ -279,7 +271,7 @@ test "whatever two tabs press, a stencil that stays pinned stays where it is" {
       expect pinned_initials(first) == ""
     }
 
-    expect cards(first) == cards(second)
+    expect cards(first).size == 3 and cards(first) == cards(second)
     for index, card in cards(tab) {
       if card.contains("pinned") and before[index].contains("pinned") {
         expect card == before[index]

@@ -1,5 +1,7 @@
 import test_tabs { BrowserTab, css, open_tab }
-import ./player { dotted_lockers, eye, lockers, open_lockers, press_keys, standing_of }
+import ./player {
+  card_of, chosen_name, dotted_lockers, eye, lockers, open_lockers, press_keys, standing_of,
+}
 import ./samples { stencil_of }
 import ./stencil { Pose }
 
@@ -22,8 +24,7 @@ test "a stencil stops at the edge, and pushing at it isn't a move to undo" with 
   tab.focus("Cleo's stencil")
   press_keys(tab, "up up up up up")
   expect open_lockers(tab) == [3, 4, 13, 14]
-  expect tab.attribute("Cleo's stencil", "aria-description")
-    == "2 wide and 2 high, at row 1 and column 3"
+  expect card_of(tab, "Cleo") == "2 wide and 2 high, at row 1 and column 3"
   tab.press("ctrl+z")
   expect open_lockers(tab) == [13, 14, 23, 24]
   tab.click("Redo")
@@ -52,7 +53,7 @@ test "Enter on a stencil that isn't the chosen one chooses it, and turns nothing
   tab = open_tab("/")
   tab.focus("Ada's stencil")
   press_keys(tab, "n enter")
-  expect tab.texts(css(".holder[aria-current]")) == ["Ada"] and tab.is_disabled("Undo")
+  expect chosen_name(tab) == "Ada" and tab.is_disabled("Undo")
 }
 
 test "a hint leaves a stencil that's right, and moves one that's wrong" with test_tabs {
@@ -60,7 +61,7 @@ test "a hint leaves a stencil that's right, and moves one that's wrong" with tes
   press_keys(tab, "r r r up left left n up")
   tab.click("Hint")
   expect dotted_lockers(tab) == [45, 46, 55, 56]
-  expect tab.texts(css(".holder[aria-current]")) == ["Ben"]
+  expect chosen_name(tab) == "Ben"
 }
 
 test "the dots can be turned off, and stay off" with test_tabs {
@@ -88,7 +89,7 @@ test "the stencil that N chose is still chosen after a look at another window" w
   tab.focus("Ben's stencil")
   tab.press("n")
   look_away(tab)
-  expect tab.texts(css(".holder[aria-current]")) == ["Cleo"]
+  expect chosen_name(tab) == "Cleo"
 }
 
 test "moving the focus to a stencil chooses it, and leaving the window never does" with test_tabs {
@@ -96,12 +97,12 @@ test "moving the focus to a stencil chooses it, and leaving the window never doe
   for name in ["Ben", "Cleo", "Cleo", "Ada"] {
     tab.focus("Turn")
     tab.focus("{name}'s stencil")
-    expect tab.texts(css(".holder[aria-current]")) == [name]
+    expect chosen_name(tab) == name
     for _ in 0..4 {
       tab.press("n")
-      chosen = tab.texts(css(".holder[aria-current]"))
+      chosen = chosen_name(tab)
       look_away(tab)
-      expect tab.texts(css(".holder[aria-current]")) == chosen
+      expect chosen_name(tab) == chosen
     }
   }
 }

@@ -1,5 +1,8 @@
 import test_tabs { css, open_blank_tab, open_tab }
-import ./player { eye_keys, open_lockers, press_keys, standing_of, take_hints, unpin_all }
+import ./player {
+  bars_link, card_of, eye_keys, open_lockers, press_keys, standing_of, take_hints, tally_of,
+  unpin_all,
+}
 
 with test_tabs
 
@@ -9,7 +12,7 @@ test "a half-finished wall is still there after a reload" {
   press_keys(tab, each("", "down ctrl+z", "ctrl+z ctrl+shift+z"))
   tab.reload()
   expect open_lockers(tab) == [24, 25, 34, 35]
-  expect tab.attribute("Ada's stencil", "aria-description") == "10 wide and 6 high, off the wall"
+  expect card_of(tab, "Ada") == "10 wide and 6 high, off the wall"
 }
 
 test "wins in two tabs are both kept, and the first screen moves on" {
@@ -19,7 +22,7 @@ test "wins in two tabs are both kept, and the first screen moves on" {
   take_hints(second, 2)
   expect first.is_visible("Hall Monitor") and first.is_visible("Solved!")
   first.click("Puzzles")
-  expect first.texts(css(".tally")) == ["2 of 24 solved, 1 without a hint"]
+  expect tally_of(first) == "2 of 24 solved, 1 without a hint"
   expect first.texts(css(".photo.unaided strong")) == ["Hall Monitor"]
   expect first.texts(css(".photo.with_hints strong")) == ["Lost and Found"]
   first.visit("/")
@@ -57,19 +60,19 @@ test "once every puzzle is solved, the first screen has the last" {
 test "a hint still counts after Clear and a reload, but not in a new game" {
   tab = open_tab("/")
   marks = open_tab("/puzzles")
-  expect marks.texts(css(".tally")) == ["0 of 24 solved, 0 without a hint"]
+  expect tally_of(marks) == "0 of 24 solved, 0 without a hint"
   take_hints(tab, 1)
   unpin_all(tab)
   tab.click("Clear")
   tab.reload()
   press_keys(tab, eye_keys)
-  expect marks.texts(css(".tally")) == ["1 of 24 solved, 0 without a hint"]
+  expect tally_of(marks) == "1 of 24 solved, 0 without a hint"
   tab.click("Play again")
   expect tab.is_disabled("Undo")
   press_keys(tab, eye_keys)
   tab.click("Play again")
   take_hints(tab, 3)
-  expect marks.texts(css(".tally")) == ["1 of 24 solved, 1 without a hint"]
+  expect tally_of(marks) == "1 of 24 solved, 1 without a hint"
 }
 
 test "a hint still counts after it's undone" {
@@ -79,7 +82,7 @@ test "a hint still counts after it's undone" {
   if each(false, true) { tab.reload() }
   press_keys(tab, eye_keys)
   tab.click("Puzzles")
-  expect tab.texts(css(".tally")) == ["1 of 24 solved, 0 without a hint"]
+  expect tally_of(tab) == "1 of 24 solved, 0 without a hint"
 }
 
 test "a hint still counts if it was taken while storage was full" {
@@ -91,32 +94,31 @@ test "a hint still counts if it was taken while storage was full" {
   press_keys(tab, eye_keys)
   tab.reload()
   tab.click("Puzzles")
-  expect tab.texts(css(".tally")) == ["1 of 24 solved, 0 without a hint"]
+  expect tally_of(tab) == "1 of 24 solved, 0 without a hint"
 }
 
-// Both of these have two stencils, so one's saved wall would fit the other.
-fn bars_link() -> Text { "/shared/2-7{"0".repeat(24)}-e{"0".repeat(24)}" }
-fn dots_link() -> Text { "/shared/2-1{"0".repeat(24)}-8{"0".repeat(24)}" }
+// This has two stencils, as the bars do, so one's saved wall would fit the other.
+const dots_link = "/shared/2-1000000000000000000000000-8000000000000000000000000"
 
 test "two links with the same title each have their own wall" {
   title = each("", "?title=Hall%20Monitor")
-  tab = open_tab(bars_link() + title)
+  tab = open_tab(bars_link + title)
   tab.press("up")
-  for other in [dots_link() + title, "/puzzles/1"] {
+  for other in [dots_link + title, "/puzzles/1"] {
     tab.visit(other)
     expect open_lockers(tab) == []
     tab.press("up")
   }
 
-  tab.visit(bars_link() + "?title=Renamed")
+  tab.visit(bars_link + "?title=Renamed")
   expect open_lockers(tab) == [23, 33, 43]
 }
 
 test "a link can't earn a mark for the yearbook's puzzle of the same title" {
-  tab = open_tab(bars_link() + "?title=Hall%20Monitor")
+  tab = open_tab(bars_link + "?title=Hall%20Monitor")
   take_hints(tab, 2)
   tab.click("More puzzles")
-  expect tab.texts(css(".tally")) == ["0 of 24 solved, 0 without a hint"]
+  expect tally_of(tab) == "0 of 24 solved, 0 without a hint"
 }
 
 test "a saved stencil that's off the wall is pushed back onto it" {

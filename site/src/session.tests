@@ -1,14 +1,15 @@
 // One puzzle that's open in two tabs.
 import random
-import test_tabs { BrowserTab, css, open_tab }
+import test_tabs { BrowserTab, open_tab }
 import ./gestures { press_at }
-import ./player { attempt_of, eye, eye_keys, open_lockers, pinned_initials, press_keys, take_hints, unpin_all }
+import ./player {
+  attempt_of, eye, eye_keys, open_lockers, pinned_initials, press_keys, take_hints, tally_of,
+  unpin_all,
+}
 
 with test_tabs
 
 fn two_tabs() -> (BrowserTab, BrowserTab) { (open_tab("/puzzles/1"), open_tab("/puzzles/1")) }
-
-fn tally() -> Text { open_tab("/puzzles").texts(css(".tally")).join("") }
 
 // Two hints leave just Cleo's stencil, and these keys lay it.
 const last_keys = "up right right down down"
@@ -34,7 +35,8 @@ test "a hint in one tab costs the star in the other" {
     press_keys(second, "n n {last_keys}")
   }
 
-  expect second.is_visible("Solved!") and tally() == "1 of 24 solved, 0 without a hint"
+  expect second.is_visible("Solved!")
+    and tally_of(open_tab("/puzzles")) == "1 of 24 solved, 0 without a hint"
   expect attempt_of(second) == "With hints"
 }
 
@@ -45,9 +47,9 @@ test "a win in one tab leaves the other no hinted wall to finish, or to undo int
   first.click("Clear")
   press_keys(second, eye_keys)
   expect open_lockers(first) == [] and first.is_disabled("Undo")
-  expect tally() == "1 of 24 solved, 0 without a hint"
+  expect tally_of(open_tab("/puzzles")) == "1 of 24 solved, 0 without a hint"
   press_keys(first, eye_keys)
-  expect tally() == "1 of 24 solved, 1 without a hint"
+  expect tally_of(open_tab("/puzzles")) == "1 of 24 solved, 1 without a hint"
 }
 
 test "a win stays on show, and Play again joins the attempt that the other tab began" {
@@ -58,7 +60,8 @@ test "a win stays on show, and Play again joins the attempt that the other tab b
   first.click("Play again")
   expect open_lockers(first).size == 32 and open_lockers(second).size == 32
   press_keys(first, "n n {last_keys}")
-  expect first.is_visible("Solved!") and tally() == "1 of 24 solved, 0 without a hint"
+  expect first.is_visible("Solved!")
+    and tally_of(open_tab("/puzzles")) == "1 of 24 solved, 0 without a hint"
 }
 
 test "Undo can't take back another tab's move, but outlasts a move in another puzzle" {
@@ -149,5 +152,6 @@ test "whatever two tabs do, they show one wall, and a star needs a win with no h
     expect pinned_initials(first) == pinned_initials(second)
   }
 
-  expect wins >= 1 and tally() == "1 of 24 solved, {min(unaided_wins, 1)} without a hint"
+  expect wins >= 1
+    and tally_of(open_tab("/puzzles")) == "1 of 24 solved, {min(unaided_wins, 1)} without a hint"
 }

@@ -2,16 +2,13 @@
 import test_tabs { BrowserTab, css, open_tab }
 import ./gestures { start_drag }
 import ./player {
-  attempt_of, chosen_name, homemade_link, notice_of, open_lockers, pinned_initials, press_keys,
-  saved_after, take_hints, trace_line,
+  adas_place, attempt_of, cards, chosen_name, homemade_link, notice_of, open_lockers,
+  pinned_initials, press_keys, saved_after, take_hints, trace_line,
 }
 
 with test_tabs
 
 const no_room = "There's no room to slide that way."
-
-// Up lays Ada's stencil on these lockers.
-const adas_place: List<Int> = [23, 24, 25, 33, 34, 35, 43, 44, 45]
 
 fn after(keys: Str) -> BrowserTab {
   tab = open_tab(homemade_link)
@@ -156,10 +153,6 @@ test "if every laid stencil is pinned, a slide says so, and is no step" {
   expect open_lockers(tab) == before and notice_of(tab) == "{name}'s stencil is pinned."
   tab.click("Undo")
   expect open_lockers(tab) == before and pinned_initials(tab) == pinned
-}
-
-fn cards(tab: BrowserTab) -> List<Text?> {
-  tab.texts(css(".holder")).map(name => tab.attribute("{name}'s stencil", "aria-description"))
 }
 
 test "with eight stencils on the wall, one Undo puts back every one that slid" {

@@ -1,5 +1,5 @@
-import test_tabs { BrowserTab, becomes_true, css, open_blank_tab, open_tab, wait }
-import ./player { homemade_keys, homemade_link, press_keys, take_hints }
+import test_tabs { BrowserTab, becomes_true, css, open_tab, wait }
+import ./player { homemade_keys, homemade_link, open_with_reduced_motion, press_keys, take_hints }
 
 // `notes` has the pitch of each note that the page has played, and `spans` when it starts and
 // stops, in seconds from when it was sent.
@@ -86,15 +86,8 @@ test "a slide is heard as one move, and one with no room isn't heard" {
 
 const chime_notes: List<F64> = [523.25, 659.25, 783.99, 1046.5]
 
-fn open_homemade(has_reduced_motion: Bool) -> BrowserTab {
-  tab = open_blank_tab()
-  tab.set_reduced_motion(has_reduced_motion)
-  tab.visit(homemade_link)
-  tab
-}
-
 test "with reduced motion, a win has no run, and one chime follows its last move" {
-  tab = open_homemade(true)
+  tab = open_with_reduced_motion(homemade_link)
   has_sound = each(true, false)
   if not has_sound { tab.click("Sound") }
   press_keys(tab, homemade_keys)
@@ -124,7 +117,12 @@ test "however the finished picture is reached, it chimes once each time" {
   set_time_limit(120s)
 
   (has_reduced_motion, skips) = each((true, true), (true, false), (false, true), (false, false))
-  tab = open_homemade(has_reduced_motion)
+  tab = if has_reduced_motion {
+    open_with_reduced_motion(homemade_link)
+  } else {
+    open_tab(homemade_link)
+  }
+
   for way in ["keys", "Run in a new order", "hints"] {
     match way {
       "keys" => press_keys(tab, homemade_keys)

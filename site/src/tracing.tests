@@ -1,6 +1,9 @@
 import test_tabs { BrowserTab, css, open_blank_tab, open_tab }
 import ./gestures { point_at, press_at, wall }
-import ./player { attempt_of, homemade_link, notice_of, press_keys, take_hints, trace_line }
+import ./player {
+  attempt_of, homemade_link, notice_of, open_with_reduced_motion, press_keys, take_hints,
+  trace_line,
+}
 import ./samples { stencil_of }
 
 with test_tabs
@@ -121,10 +124,8 @@ fn insets(tab: BrowserTab) -> List<F64> {
 
 test "outlines run beside the trace while it's on, on a desk and a phone" {
   (width, height) = each((1280, 800), (320, 640))
-  tab = open_blank_tab()
-  tab.set_reduced_motion(true)
+  tab = open_with_reduced_motion("/puzzles/1")
   tab.resize(width, height)
-  tab.visit("/puzzles/1")
   tab.click(switch)
   press_keys(tab, "r up left left n up right down n")
 

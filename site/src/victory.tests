@@ -1,6 +1,8 @@
-import test_tabs { BrowserTab, becomes_true, css, open_blank_tab, open_tab, wait }
+import test_tabs { BrowserTab, becomes_true, css, open_tab, wait }
 import ./gestures { wall }
-import ./player { eye, eye_keys, open_lockers, press_keys, take_hints }
+import ./player {
+  bars_link, eye, eye_keys, open_lockers, open_with_reduced_motion, press_keys, take_hints,
+}
 
 with test_tabs
 
@@ -57,17 +59,14 @@ test "playing again in the middle of the run stops it" {
 }
 
 test "someone who asks for less motion only sees the run if they choose to" {
-  tab = open_blank_tab()
-  tab.set_reduced_motion(true)
-  tab.visit("/")
+  tab = open_with_reduced_motion("/")
   press_keys(tab, eye_keys)
   expect tab.is_visible("Run in a new order")
 }
 
 test "the run shows the player's own arrangement" {
-  // Ada's bar was cut over lockers 1 to 3 and Ben's over 2 to 4, and the player swaps them.
-  rest = "0".repeat(24)
-  tab = open_tab("/shared/2-7{rest}-e{rest}")
+  // The player lays each bar in the other's place.
+  tab = open_tab(bars_link)
   tab.set_frame_rate(10)
   press_keys(tab, "r up up up up n r up up up up left")
   wait_for(tab, "Ben runs past.")
@@ -89,10 +88,8 @@ test "the run is in view on a phone that's held sideways" {
 
 test "on any screen, a win and each new run bring the whole wall into view" {
   (width, height) = each((320, 568), (375, 553), (667, 375), (844, 390), (1280, 650))
-  tab = open_blank_tab()
-  tab.set_reduced_motion(true)
+  tab = open_with_reduced_motion("/puzzles/24")
   tab.resize(width, height)
-  tab.visit("/puzzles/24")
   take_hints(tab, 8)
   expect shows_whole_wall(tab, height)
 

@@ -5,7 +5,8 @@ import ./gestures {
   click_and_slip, drag, on_screen, point_at, press_at, scroll_to_bottom, start_drag, wall,
 }
 import ./player {
-  dotted_lockers, lockers, lockers_from, open_lockers, press_keys, standing_of, take_hints,
+  bars_code, bars_link, dotted_lockers, lockers, lockers_from, open_lockers, press_keys,
+  standing_of, take_hints,
 }
 
 with test_tabs
@@ -435,17 +436,15 @@ test "the last drawing that was cleared is kept through Undo, and Redo clears on
 }
 
 test "a project that was saved before Bring it back still opens" {
-  // Bars over lockers 1 to 3 and 2 to 4 leave 1 and 4 open.
-  rest = "0".repeat(24)
-  (picture, code) = ("9{rest}", "2-7{rest}-e{rest}")
+  picture = "9{"0".repeat(24)}"  // The bars leave lockers 1 and 4 open.
   tab = open_tab("/make")
   tab.store(
     :local,
     "project",
-    `{"title":"Old","count":2,"picture":"` + picture + `","last_cut":"` + code + `"}`,
+    `{"title":"Old","count":2,"picture":"` + picture + `","last_cut":"` + bars_code + `"}`,
   )
   tab.reload()
-  expect tab.value("Title") == "Old" and offered(tab) == "/shared/{code}"
+  expect tab.value("Title") == "Old" and offered(tab) == bars_link
 }
 
 test "the buttons fit in one row on a small phone, and stay put when Clear gives way" {
