@@ -1,8 +1,5 @@
 import test_tabs { css, open_tab }
-import ./player {
-  bars_link, chosen_card, chosen_name, dotted_lockers, eye, eye_keys, open_lockers, press_keys,
-  take_hints,
-}
+import ./player { bars_link, chosen_card, chosen_name, dotted_lockers, eye, eye_keys, open_lockers, press_keys, take_hints }
 
 with test_tabs
 

@@ -1,6 +1,7 @@
 // A press can't shift the wall or the cards if nothing but the window decides where they are.
-import test_tabs { BoundingBox, BrowserTab, css, open_tab, wait }
+import test_tabs { BoundingBox, BrowserTab, css, open_tab }
 import ./gestures { Spot, drag, on_screen, point_at, press_at, scroll_to_bottom }
+import ./maker { cut_into }
 import ./player { notice_of, press_keys, standing_of, trace_line }
 
 with test_tabs
@@ -41,9 +42,7 @@ test "in any window, nothing that's done in the workshop moves the wall" {
   tab.type("Title", "W".repeat(40))
   expect_layouts(tab, at_first)
   for count in 2..=8 {
-    tab.type("Stencils", "{count}")
-    tab.click("Cut into stencils")
-    wait(1s)
+    cut_into(tab, count)
     expect tab.count(css(".swatch")) == count
     expect_layouts(tab, at_first)
   }
@@ -56,9 +55,7 @@ test "in any window, nothing that's done in the workshop moves the wall" {
 test "in any window, a cut's stencils and buttons fit the room that's kept for them" {
   tab = open_tab("/make")
   for first in [21, 31, 41] { drag(tab, :locker(first), :locker(first + 9)) }
-  tab.type("Stencils", each("2", "8"))
-  tab.click("Cut into stencils")
-  wait(1s)
+  cut_into(tab, each(2, 8))
   for (width, height) in windows {
     tab.resize(width, height)
     (room, last) = (tab.bounding_box(css(".result-space")), tab.bounding_box("Play it"))

@@ -1,9 +1,6 @@
 import test_tabs { BrowserTab, css, open_blank_tab, open_tab }
 import ./gestures { point_at, press_at, wall }
-import ./player {
-  attempt_of, homemade_link, notice_of, open_with_reduced_motion, press_keys, take_hints,
-  trace_line,
-}
+import ./player { attempt_of, homemade_link, notice_of, open_with_reduced_motion, press_keys, take_hints, trace_line }
 import ./samples { stencil_of }
 
 with test_tabs

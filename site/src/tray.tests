@@ -1,8 +1,6 @@
 // Presses and drags that begin on a card.
 import test_tabs { BrowserTab, css, open_tab }
-import ./gestures {
-  click_and_slip, drag, on_screen, pixels_of, point_at, scroll_to_bottom, start_drag,
-}
+import ./gestures { click_and_slip, drag, on_screen, pixels_of, point_at, scroll_to_bottom, start_drag }
 import ./player { is_chosen, notice_of, open_lockers, press_keys, standing_of }
 
 with test_tabs

@@ -1,8 +1,6 @@
 import test_tabs { BrowserTab, becomes_true, css, open_tab, wait }
 import ./gestures { wall }
-import ./player {
-  bars_link, eye, eye_keys, open_lockers, open_with_reduced_motion, press_keys, take_hints,
-}
+import ./player { bars_link, eye, eye_keys, open_lockers, open_with_reduced_motion, press_keys, take_hints }
 
 with test_tabs
 
