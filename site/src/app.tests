@@ -1,5 +1,5 @@
 import test_tabs { css, open_tab }
-import ./player { bars_link, chosen_card, chosen_name, dotted_lockers, eye, eye_keys, open_lockers, press_keys, take_hints }
+import ./player { bars_link, chosen_name, dotted_lockers, eye, eye_keys, open_lockers, press_keys, take_hints }
 
 with test_tabs
 
@@ -82,22 +82,6 @@ test "the sound can be turned off without losing the keys, and stays off" {
   expect tab.attribute("Sound", "aria-pressed") == "false" and open_lockers(tab).size == 44
 }
 
-test "the wall and all eight stencils fit on the screen together" {
-  (width, height) = each((390, 670), (768, 1024), (1280, 650))
-  tab = open_tab("/puzzles/24")
-  tab.resize(width, height)
-  expect tab.bounding_boxes(css("#wall, .holder, .tools"))
-    .all(box => box.y + box.height <= F64(height))
-}
-
-test "no screen is too wide for a phone, whichever way it's held" {
-  tab = open_tab(each("/", "/puzzles", "/make"))
-  for (width, height) in [(320, 640), (844, 390)] {
-    tab.resize(width, height)
-    expect not tab.overflows_horizontally(css("html, main"))
-  }
-}
-
 test "the keys work after coming home by the header" {
   tab = open_tab("/puzzles")
   tab.click("Open, Shut, Open")
@@ -108,23 +92,6 @@ test "the keys work after coming home by the header" {
 test "random use never breaks the page" {
   set_time_limit(120s)
   open_tab(each("/puzzles/4", "/make")).run_random_steps(40)
-}
-
-test "a tablet that's held upright shows the stencils large enough to make out" {
-  tab = open_tab("/puzzles/24")
-  tab.resize(820, 1180)
-  expect tab.bounding_box(css("{chosen_card} .swatch")).width >= 40.0
-}
-
-// The widths lie on each side of every change of layout.
-test "at any size of window, each stencil is large enough to make out" {
-  tab = open_tab(each("/puzzles/19", "/puzzles/24"))
-  for width in [320, 600, 816, 817, 900, 992, 993, 1400] {
-    for height in [360, 632, 633, 1180] {
-      tab.resize(width, height)
-      expect tab.bounding_boxes(css(".holder .swatch")).all(box => box.width >= 40.0)
-    }
-  }
 }
 
 test "the keys work after a click on the game's name, on the first screen" {

@@ -1,12 +1,11 @@
-import test_tabs { BrowserTab, css, open_blank_tab, open_tab }
+import test_tabs { BrowserTab, css, open_tab }
 import ./player {
-  attempt_of, eye_keys, homemade_code, homemade_keys, homemade_link, press_keys, take_hints,
-  tally_of,
+  attempt_of, eye_keys, homemade_keys, homemade_link, poster_mark, press_keys, take_hints, tally_of,
+  with_saved_marks,
 }
 
 with test_tabs
 
-const poster_mark = css(".poster .sticker")
 const check = "Solved with hints"
 const star = "Solved without a hint"
 
@@ -57,33 +56,10 @@ test "a win in one tab puts its mark on the other's poster" {
   expect attempt_of(first) == "Without a hint"
 }
 
-fn with_saved_marks() -> BrowserTab {
-  tab = open_blank_tab()
-  tab.store(
-    :local,
-    "progress",
-    `{"records":{"Hall Monitor":{"mark":"with_hints"},"` + homemade_code + `":{"mark":"unaided"}}}`,
-  )
-  tab
-}
-
 test "marks that were already saved show on their posters" {
   tab = with_saved_marks()
   tab.visit("/puzzles/1")
   expect mark_on(tab) == check
   tab.visit(homemade_link)
   expect mark_on(tab) == star
-}
-
-test "at any size of window, the mark is in view and clear of the picture" {
-  tab = with_saved_marks()
-  tab.visit(each("/puzzles/1", homemade_link, "{homemade_link}?title={"W".repeat(40)}"))
-  for (width, height) in [(320, 568), (667, 375), (816, 1180), (817, 1180), (1920, 1080)] {
-    tab.resize(width, height)
-    box = tab.bounding_box(poster_mark)
-    expect not box.overlaps(tab.bounding_box(css(".target")))
-    expect not box.overlaps(tab.bounding_box(css("h1")))
-    expect not box.overlaps(tab.bounding_box(css("header")))
-    expect box.x + box.width <= F64(width)
-  }
 }

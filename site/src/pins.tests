@@ -2,7 +2,7 @@
 import random
 import test_tabs { BrowserTab, css, open_blank_tab, open_tab }
 import ./gestures { drag, press_at, start_drag }
-import ./player { adas_place, attempt_of, card_of, cards, chosen_name, homemade_link, notice_of, open_lockers, pinned_initials, press_keys, saved_after, take_hints }
+import ./player { adas_place, attempt_of, card_of, cards, chosen_name, homemade_code, homemade_link, notice_of, open_lockers, pinned_initials, press_keys, saved_after }
 
 with test_tabs
 
@@ -213,33 +213,6 @@ test "of twins on one place, a pinned one has first claim to it, and then the ea
   expect notice_of(tab) == "The known solution has Ben's stencil elsewhere."
   expect card_of(tab, "Ben") == piled and pinned_initials(tab) == "A"
   expect open_lockers(tab) == []
-}
-
-test "on a narrow phone, the tools are whole, and the cards tell waiting, laid and pinned apart" {
-  tab = open_tab("/puzzles/24")
-  tab.resize(320, 640)
-  tab.click("Trace what's left")
-  take_hints(tab, 4)
-  press_keys(tab, "n up n up")
-  expect not tab.overflows_horizontally(css("html, main, .tools, .tools button"))
-  tools = tab.bounding_boxes(css(".tools button"))
-  expect tools.size == 7
-  expect tools.all(box => box.y == tools[0].y and box.x >= 0.0 and box.x + box.width <= 320.0)
-  expect tab.count(css(".holder.pinned .tack")) == 4
-  expect tab.count(css(".holder.away:not(.pinned)")) == 2 and tab.count(css(".tack")) == 4
-  expect tab.count(css(".holder:not(.away)")) == 2
-}
-
-test "the tools keep to one row at any width, whether they offer Pin or Unpin" {
-  tab = open_tab("/")
-  for keys in ["up", "p"] {
-    tab.press(keys)
-    for width in [320, 352, 353, 640, 641, 817] {
-      tab.resize(width, 700)
-      tools = tab.bounding_boxes(css(".tools button"))
-      expect tools.all(box => box.y == tools[0].y and box.x + box.width <= F64(width))
-    }
-  }
 }
 
 test "whatever two tabs press, a stencil that stays pinned stays where it is" {

@@ -62,6 +62,8 @@ pub fn attempt_of(tab: BrowserTab) -> Text { tab.texts(css("h2 + #attempt")).joi
 // The yearbook's count of solved puzzles.
 pub fn tally_of(tab: BrowserTab) -> Text { tab.texts(css(".tally")).join("") }
 
+pub const poster_mark = css(".poster .sticker")
+
 pub const chosen_card = ".holder[aria-current]"
 
 pub fn chosen_name(tab: BrowserTab) -> Text { tab.texts(css(chosen_card)).join("") }
@@ -119,4 +121,15 @@ pub fn saved_after(keys: Str) -> Text? {
   elsewhere = open_tab(homemade_link, browser: "elsewhere")
   press_keys(elsewhere, keys)
   elsewhere.stored(:local, "progress")
+}
+
+// A blank tab, whose browser has a check for the first puzzle and a star for the homemade one.
+pub fn with_saved_marks() -> BrowserTab {
+  tab = open_blank_tab()
+  tab.store(
+    :local,
+    "progress",
+    `{"records":{"Hall Monitor":{"mark":"with_hints"},"` + homemade_code + `":{"mark":"unaided"}}}`,
+  )
+  tab
 }

@@ -1,6 +1,6 @@
 import test_tabs { BrowserTab, css, open_blank_tab, open_tab }
-import ./gestures { point_at, press_at, wall }
-import ./player { attempt_of, homemade_link, notice_of, open_with_reduced_motion, press_keys, take_hints, trace_line }
+import ./gestures { point_at, press_at }
+import ./player { attempt_of, homemade_link, notice_of, press_keys, take_hints, trace_line }
 import ./samples { stencil_of }
 
 with test_tabs
@@ -90,51 +90,6 @@ test "the count and the lit sides follow a drag, and the trace holds still" {
 
   if each(false, true) { tab.press("escape") } else { point_at(tab, :wall(1200.0, 350.0)) }
   expect trace_line(tab) == "Trace: 20 sides" and lit(tab) == []
-}
-
-test "the wall, the trace's line and all eight stencils fit on the screen together" {
-  (width, height) = each((390, 670), (768, 1024), (1280, 650))
-  tab = tracing_on("/puzzles/24")
-  tab.resize(width, height)
-  press_keys(tab, "up p left")
-  tab.scroll_by(wall, 0.0, -1000.0)
-  expect tab.bounding_boxes(css("#wall, .holder, .tools, #trace-length, #notice"))
-    .all(box => box.y + box.height <= F64(height))
-
-  // Beside the wall, the second switch and the notice don't make the page scroll either.
-  if width == 1280 {
-    expect tab.bounding_box(css(".school")).height <= F64(height)
-  }
-}
-
-// How far inside its stencil's box each outline runs, in hundredths of a door.
-fn insets(tab: BrowserTab) -> List<F64> {
-  door = tab.bounding_box(wall).width / 10.0
-  films = tab.bounding_boxes(css(".laid .film"))
-  var found = List<F64>()
-  for index, rim in tab.bounding_boxes(css(".laid .rim")) {
-    found.push(((films[index].width - rim.width) / 2.0 * 100.0 / door).round())
-  }
-
-  found
-}
-
-test "outlines run beside the trace while it's on, on a desk and a phone" {
-  (width, height) = each((1280, 800), (320, 640))
-  tab = open_with_reduced_motion("/puzzles/1")
-  tab.resize(width, height)
-  tab.click(switch)
-  press_keys(tab, "r up left left n up right down n")
-
-  // The trace reaches 7.5 into a door, or 11 where it's lit, and these outlines are 9 wide.
-  expect insets(tab) == [15.0, 15.0]
-  for line in ["32 of Ada's 32", "16 of Ben's 16"] {
-    tab.press("n")
-    expect trace_line(tab) == "Trace: 56 sides · {line} lie on it" and insets(tab) == [15.0, 15.0]
-  }
-
-  tab.click(switch)
-  expect insets(tab) == [6.0, 6.0]
 }
 
 test "choices that were saved before the trace are kept, and leave it off" {

@@ -1,6 +1,5 @@
 import test_tabs { BrowserTab, becomes_true, css, open_tab, wait }
-import ./gestures { wall }
-import ./player { bars_link, eye, eye_keys, open_lockers, open_with_reduced_motion, press_keys, take_hints }
+import ./player { bars_link, eye, eye_keys, open_lockers, open_with_reduced_motion, press_keys }
 
 with test_tabs
 
@@ -69,29 +68,4 @@ test "the run shows the player's own arrangement" {
   press_keys(tab, "r up up up up n r up up up up left")
   wait_for(tab, "Ben runs past.")
   expect open_lockers(tab) == [2, 3, 4]
-}
-
-fn shows_whole_wall(tab: BrowserTab, height: Int) -> Bool {
-  box = tab.bounding_box(wall)
-  box.y.round() >= 0.0 and (box.y + box.height).round() <= F64(height)
-}
-
-test "the run is in view on a phone that's held sideways" {
-  tab = open_tab("/")
-  tab.resize(667, 375)
-  press_keys(tab, eye_keys)
-  wait(500ms)
-  expect shows_whole_wall(tab, 375)
-}
-
-test "on any screen, a win and each new run bring the whole wall into view" {
-  (width, height) = each((320, 568), (375, 553), (667, 375), (844, 390), (1280, 650))
-  tab = open_with_reduced_motion("/puzzles/24")
-  tab.resize(width, height)
-  take_hints(tab, 8)
-  expect shows_whole_wall(tab, height)
-
-  tab.scroll_by(wall, 0.0, 1000.0)
-  tab.click("Run in a new order")
-  expect shows_whole_wall(tab, height)
 }

@@ -1,9 +1,9 @@
 // Cutting a drawing, and sharing its link. Strokes are in easel.tests, steps in workbench.tests,
 // and the rest of the workshop in the workshop_*.tests files.
 import test_tabs { css, open_tab, wait }
-import ./gestures { click_and_slip, drag, on_screen, scroll_to_bottom, wall }
-import ./maker { cut_into, offered, saved_project, staircase, with_a_staircase }
-import ./player { dotted_lockers, lockers_from, open_lockers, press_keys, standing_of, take_hints }
+import ./gestures { wall }
+import ./maker { cut_into, saved_project, staircase, with_a_staircase }
+import ./player { dotted_lockers, open_lockers, press_keys, standing_of, take_hints }
 
 with test_tabs
 
@@ -74,38 +74,4 @@ test "no key in a field or on the easel replaces a cut, though its button does" 
   tab.press_in("Cut it another way", "enter")
   wait(1s)
   expect saved_project(tab).last_cut != chosen and tab.is_visible("Play it")
-}
-
-test "the buttons fit in one row on a small phone, and stay put when Clear gives way" {
-  tab = with_a_staircase()
-  width = each(320, 401, 1280)
-  tab.resize(width, 640)
-  buttons = css(".floor button")
-  before = tab.bounding_boxes(buttons)
-  tab.click("Clear")
-  expect tab.is_focused("Bring it back") and tab.bounding_boxes(buttons) == before
-  expect before.all(box => box.y == before[0].y and 0.0 <= box.x <= F64(width) - box.width)
-  expect not tab.overflows_horizontally(css("html, main, .floor button"))
-}
-
-test "the stroke after a cut flips the doors that it was drawn across" {
-  (width, height) = each((390, 844), (820, 1100), (960, 900))
-  tab = open_tab("/make")
-  tab.resize(width, height)
-  drag(tab, :locker(21), :locker(30))
-  link = cut_into(tab, 3)
-  if width == 390 { scroll_to_bottom(tab) }
-  drag(tab, on_screen(tab, :locker(82)), :locker(88))
-  expect open_lockers(tab) == lockers_from(21, 30) + lockers_from(82, 88)
-  tab.click("Undo")
-  expect open_lockers(tab) == lockers_from(21, 30) and offered(tab) == link
-}
-
-test "after a cut into eight, a click that slips opens one door" {
-  tab = open_tab("/make")
-  tab.resize(1366, 620)
-  for first in [21, 31, 41] { drag(tab, :locker(first), :locker(first + 9)) }
-  cut_into(tab, 8)
-  click_and_slip(tab, :locker(65))
-  expect open_lockers(tab) == lockers_from(21, 50) + [65]
 }

@@ -1,8 +1,11 @@
-// A press can't shift the wall or the cards if nothing but the window decides where they are.
+// README.md's rule 14, in windows of many sizes. A press can't shift the wall or the cards if
+// nothing but the window decides where they are. What fits in a window is in windows.tests.
 import test_tabs { BoundingBox, BrowserTab, css, open_tab }
-import ./gestures { Spot, drag, on_screen, point_at, press_at, scroll_to_bottom }
-import ./maker { cut_into }
-import ./player { notice_of, press_keys, standing_of, trace_line }
+import ./gestures { Spot, click_and_slip, drag, on_screen, point_at, press_at, scroll_to_bottom }
+import ./maker { cut_into, offered }
+import ./player {
+  is_chosen, lockers_from, notice_of, open_lockers, press_keys, standing_of, trace_line,
+}
 
 with test_tabs
 
@@ -120,4 +123,54 @@ test "on a scrolled page, the wall and the cards hold still under a press that e
     scroll_to_bottom(tab)
     expect_still_under(tab, if is_on_card { :card("Hugo") } else { :locker(95) })
   }
+}
+
+fn scrolled_to_a_notice(width: Int, height: Int, keys: Str) -> BrowserTab {
+  tab = open_tab("/puzzles/1")
+  tab.resize(width, height)
+  tab.click("Trace what's left")
+  press_keys(tab, keys)
+  scroll_to_bottom(tab)
+  expect notice_of(tab) != ""
+  tab
+}
+
+test "in a short window, a click on a card that slips only chooses its stencil" {
+  (width, height) = each((1366, 620), (1280, 600))
+  tab = scrolled_to_a_notice(width, height, "up n up p left")
+  before = open_lockers(tab)
+  click_and_slip(tab, :card("Ada"))
+  expect standing_of(tab) == "1 stencil to lay · 36 doors to flip"
+  expect is_chosen(tab, "Ada") and open_lockers(tab) == before
+}
+
+test "in a short window, a click on the chosen card that slips turns its stencil once" {
+  tab = scrolled_to_a_notice(1366, 620, "r up shift+left")
+  click_and_slip(tab, :card("Ada"))
+  expect standing_of(tab) == "2 stencils to lay · 32 doors to flip"
+  by_key = open_tab("/puzzles/1", browser: "by key")
+  press_keys(by_key, "r up r")
+  expect open_lockers(tab) == open_lockers(by_key)
+}
+
+test "the stroke after a cut flips the doors that it was drawn across" {
+  (width, height) = each((390, 844), (820, 1100), (960, 900))
+  tab = open_tab("/make")
+  tab.resize(width, height)
+  drag(tab, :locker(21), :locker(30))
+  link = cut_into(tab, 3)
+  if width == 390 { scroll_to_bottom(tab) }
+  drag(tab, on_screen(tab, :locker(82)), :locker(88))
+  expect open_lockers(tab) == lockers_from(21, 30) + lockers_from(82, 88)
+  tab.click("Undo")
+  expect open_lockers(tab) == lockers_from(21, 30) and offered(tab) == link
+}
+
+test "after a cut into eight, a click that slips opens one door" {
+  tab = open_tab("/make")
+  tab.resize(1366, 620)
+  for first in [21, 31, 41] { drag(tab, :locker(first), :locker(first + 9)) }
+  cut_into(tab, 8)
+  click_and_slip(tab, :locker(65))
+  expect open_lockers(tab) == lockers_from(21, 50) + [65]
 }
