@@ -1,5 +1,8 @@
 import test_tabs { css, open_tab }
-import ./player { bars_link, chosen_name, dotted_lockers, eye, eye_keys, open_lockers, press_keys, take_hints }
+import ./player {
+  bars_link, chosen_name, dotted_lockers, eye, eye_keys, homemade_link, open_lockers, press_keys,
+  take_hints,
+}
 
 with test_tabs
 
@@ -147,4 +150,38 @@ test "before a win on the first screen, the game's name leaves the steps to undo
   tab.press("up")
   tab.click("Open, Shut, Open")
   expect tab.address() == "/" and tab.is_enabled("Undo")
+}
+
+test "each screen gives the browser's tab its name" {
+  tab = open_tab("/")
+  expect tab.title() == "Open, Shut, Open"
+  for (address, name) in [
+    ("/puzzles", "The yearbook"),
+    ("/puzzles/7", "Puzzle 7"),
+    ("/make", "Make a puzzle"),
+    ("/gym", "Not found"),
+    ("{homemade_link}?title=Bench", "Bench"),
+  ] {
+    tab.visit(address)
+    expect tab.title() == "{name} · Open, Shut, Open"
+  }
+}
+
+test "a link with a blank title is Untitled, and a long title is cut short" {
+  (query, title) = each(
+    ("", "Untitled"),
+    ("?title=%20%20", "Untitled"),
+    ("?title={"a".repeat(200)}", "a".repeat(160)),
+  )
+  expect open_tab(homemade_link + query).texts(css(".poster h1")) == [title]
+}
+
+test "of the first eight posters, five have a tip" {
+  tab = open_tab("/puzzles/3")
+  expect tab.texts(css(".poster .tip"))
+    == ["Two stencils over a door cancel. A third opens it again."]
+  for number in 1..=8 {
+    tab.visit("/puzzles/{number}")
+    expect (number, tab.count(css(".poster .tip"))) == (number, Int(number is 1 | 2 | 3 | 4 | 7))
+  }
 }

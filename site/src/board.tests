@@ -1,6 +1,9 @@
 import test_tabs { BrowserTab, css, open_tab }
 import ./gestures { drag, point_at, press_at, start_drag, wall }
-import ./player { card_of, chosen_name, dotted_lockers, eye, lockers, open_lockers, open_with_reduced_motion, press_keys, standing_of, tally_of }
+import ./player {
+  card_of, chosen_name, dotted_lockers, eye, homemade_link, lockers, open_lockers,
+  open_with_reduced_motion, press_keys, standing_of, tally_of,
+}
 
 with test_tabs
 
@@ -201,4 +204,44 @@ test "a pointer that presses again gives up the stencil that it held" {
   start_drag(tab, :card("Cleo"), :wall(900.0, 900.0))
   tab.fire_event("Ben's stencil", "pointerdown")
   expect open_lockers(tab) == [] and chosen_name(tab) == "Ben"
+}
+
+fn with_ben_laid() -> BrowserTab {
+  tab = open_tab(homemade_link)
+  press_keys(tab, "n up")
+  tab
+}
+
+test "a press that strays 0.2 of a door is a tap" {
+  tab = with_ben_laid()
+  drag(tab, :locker(33), :wall(270.0, 350.0))
+  expect open_lockers(tab) == [32, 33, 34, 35, 42, 43, 44, 45]
+}
+
+test "a press that strays 0.3 of a door is a drag, and no step if it changes nothing" {
+  tab = with_ben_laid()
+  drag(tab, :locker(33), :wall(280.0, 350.0))
+  expect open_lockers(tab) == [23, 24, 33, 34, 43, 44, 53, 54]
+  tab.click("Undo")
+  expect open_lockers(tab) == []
+}
+
+test "a stencil that's turned and dragged off the wall keeps the turn, and that's one step" {
+  tab = with_ben_laid()
+  press_at(tab, :locker(33))
+  tab.press("r")
+  point_at(tab, :wall(1300.0, 350.0))
+  tab.pointer_up()
+  expect open_lockers(tab) == [] and card_of(tab, "Ben") == "4 wide and 2 high, off the wall"
+  tab.click("Undo")
+  expect card_of(tab, "Ben") == "2 wide and 4 high, at row 3 and column 3"
+}
+
+test "a press on bare lockers brings the chosen stencil at once, and is no step if it leaves" {
+  tab = open_tab(homemade_link)
+  press_at(tab, :locker(78))
+  expect open_lockers(tab) == [67, 68, 69, 77, 78, 79, 87, 88, 89]
+  point_at(tab, :wall(1300.0, 750.0))
+  tab.pointer_up()
+  expect open_lockers(tab) == [] and tab.is_disabled("Undo")
 }

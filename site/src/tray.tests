@@ -48,3 +48,11 @@ test "a drag from a laid stencil's card that reaches the wall moves it there" {
   drag(tab, :card("Cleo"), :locker(91))
   expect open_lockers(tab) == [81, 82, 91, 92]
 }
+
+test "a stencil that's let go half a door past the wall lands on it, but not 0.7 of a door past" {
+  tab = open_tab("/puzzles/1")
+  is_near = each(true, false)
+  drag(tab, :card("Cleo"), :wall(if is_near { 1050.0 } else { 1070.0 }, 500.0))
+  expect open_lockers(tab) == if is_near { [49, 50, 59, 60] } else { [] }
+  expect tab.is_enabled("Undo") == is_near
+}

@@ -1,5 +1,8 @@
 import test_tabs { BrowserTab, becomes_true, css, open_tab, wait }
-import ./player { bars_link, eye, eye_keys, open_lockers, open_with_reduced_motion, press_keys }
+import ./player {
+  attempt_of, bars_link, eye, eye_keys, open_lockers, open_with_reduced_motion, press_keys,
+  standing_of,
+}
 
 with test_tabs
 
@@ -68,4 +71,16 @@ test "the run shows the player's own arrangement" {
   press_keys(tab, "r up up up up n r up up up up left")
   wait_for(tab, "Ben runs past.")
   expect open_lockers(tab) == [2, 3, 4]
+}
+
+test "a link with one stencil can be won, and its student runs alone" {
+  tab = open_tab("/shared/1-00000c1070c10000000000000")
+  expect standing_of(tab) == "1 stencil to lay · 9 doors to flip"
+  press_keys(tab, "n up")
+  expect attempt_of(tab) == "Without a hint"
+  tab.click("Skip the run")
+  tab.click("Run in a new order")
+  expect tab.texts(css(".order li")) == ["Ada"]
+  tab.click("Skip the run")
+  expect open_lockers(tab) == [23, 24, 25, 33, 34, 35, 43, 44, 45]
 }

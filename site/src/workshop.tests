@@ -1,7 +1,7 @@
 // Cutting a drawing, and sharing its link. Strokes are in easel.tests, steps in workbench.tests,
 // and the rest of the workshop in the workshop_*.tests files.
 import test_tabs { css, open_tab, wait }
-import ./gestures { wall }
+import ./gestures { drag, wall }
 import ./maker { cut_into, saved_project, staircase, with_a_staircase }
 import ./player { dotted_lockers, open_lockers, press_keys, standing_of, take_hints }
 
@@ -74,4 +74,19 @@ test "no key in a field or on the easel replaces a cut, though its button does" 
   tab.press_in("Cut it another way", "enter")
   wait(1s)
   expect saved_project(tab).last_cut != chosen and tab.is_visible("Play it")
+}
+
+test "a right click draws nothing, the cursor stops at the edge, and the page says how it stands" {
+  tab = open_tab("/make")
+  tab.right_click(wall)
+  expect open_lockers(tab) == [] and tab.is_disabled("Undo")
+  tab.focus(wall)
+  press_keys(tab, "right ".repeat(12) + "down ".repeat(12) + "space")
+  expect open_lockers(tab) == [100]
+  expect standing_of(tab) == "Open at least 8 more doors for 3 stencils."
+  drag(tab, :locker(11), :locker(20))
+  expect standing_of(tab) == "11 doors are open."
+  cut_into(tab, 3)
+  tab.click("Copy the link")
+  expect tab.is_visible("The link is copied.")
 }
