@@ -145,6 +145,19 @@ test "after a win on the first screen, the game's name leads to the next unsolve
   expect tab.is_visible("Puzzle 4 of 24")
 }
 
+test "the game's name leads home from any other screen, and keeps the focus on the way back" {
+  tab = open_tab("/")
+  take_hints(tab, 3)
+  name = "Open, Shut, Open"
+  expect tab.attribute(name, "href") == "/puzzles/2"
+  tab.click("Puzzles")
+  expect tab.attribute(name, "href") == "/"
+  tab.focus(name)
+  tab.back()
+  expect tab.is_visible("Puzzle 2 of 24") and tab.attribute(name, "href") == "/"
+  expect tab.is_focused(name)
+}
+
 test "before a win on the first screen, the game's name leaves the steps to undo" {
   tab = open_tab("/")
   tab.press("up")

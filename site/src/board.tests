@@ -1,5 +1,5 @@
-import test_tabs { BrowserTab, css, open_tab }
-import ./gestures { drag, point_at, press_at, start_drag, wall }
+import test_tabs { BrowserTab, css, open_tab, wait }
+import ./gestures { Spot, drag, point_at, press_at, start_drag, wall }
 import ./player {
   card_of, chosen_name, dotted_lockers, eye, homemade_link, lockers, open_lockers,
   open_with_reduced_motion, press_keys, standing_of, tally_of,
@@ -152,6 +152,16 @@ test "an interrupted touch doesn't end the mouse's drag" {
   tab.cancel_touch()
   tab.pointer_up()
   expect open_lockers(tab) == [89, 90, 99, 100]
+}
+
+test "a held stencil stays under the pointer while the page scrolls" {
+  tab = with_cleo_laid()
+  tab.resize(1280, 450)
+  start_drag(tab, each(Spot.wall(300.0, 300.0), :card("Cleo")), :wall(500.0, 300.0))
+  expect open_lockers(tab) == [25, 26, 35, 36]
+  tab.scroll_by(wall, 0.0, 60.0)
+  wait(500ms)
+  expect open_lockers(tab) == [45, 46, 55, 56]
 }
 
 test "a right click lays nothing" {

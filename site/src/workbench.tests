@@ -3,7 +3,7 @@ import json
 import test_tabs { open_tab }
 import ./gestures { drag, point_at, start_drag, wall }
 import ./maker { block, cut_into, offered, staircase, with_a_staircase, with_the_block }
-import ./player { open_lockers }
+import ./player { open_lockers, press_keys }
 import ./project { Project }
 
 with test_tabs
@@ -94,6 +94,17 @@ test "the rest of a stroke is a new step, if Undo is pressed in the middle of it
   expect open_lockers(tab) == staircase + [99, 100] and tab.is_disabled("Redo")
   tab.click("Undo")
   expect open_lockers(tab) == staircase
+}
+
+test "Undo goes back a thousand steps, and no further" {
+  set_time_limit(5m)
+
+  tab = open_tab("/make")
+  tab.focus(wall)
+  press_keys(tab, "space right " + "space ".repeat(1000) + "ctrl+z ".repeat(999))
+  expect open_lockers(tab) == [1, 2]
+  tab.click("Undo")
+  expect open_lockers(tab) == [1] and tab.is_disabled("Undo")
 }
 
 test "a cleared drawing comes back with its cut, even after a reload" {
