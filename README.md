@@ -206,7 +206,9 @@ one, but none can hear what comes out of it.
 
 ## Stet's parts
 
-The page uses the look, icons, dialog, toasts, shortcuts and extra/undo. It leaves extra/sortable,
+The page uses the look, icons, dialog, toasts and shortcuts, and extra/undo on a puzzle. The
+workshop leaves extra/undo, which keeps whole values, since a step there sets only parts of the
+project, and its way back isn't known until it's taken. The page leaves extra/sortable,
 which reorders lists, since a stencil is dropped anywhere on a grid. It leaves tabs, so that the
 whole yearbook shows at once, and tooltips, since the tools only lose their words at a phone's
 width, where there's no pointer to rest on them. What's said about a pin or a slide goes in a line by

@@ -4,7 +4,6 @@ import test_tabs { open_tab }
 import ./gestures { drag, point_at, start_drag, wall }
 import ./maker { block, cut_into, offered, staircase, with_a_staircase, with_the_block }
 import ./player { open_lockers, press_keys }
-import ./project { Project }
 
 with test_tabs
 
