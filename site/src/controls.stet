@@ -2,6 +2,7 @@
 import icons { Icon }
 import widgets/shortcuts { Command }
 import ./session { session }
+import ./undo_keys { undo_commands }
 
 pub type Action =
   | next
@@ -21,7 +22,7 @@ pub type Action =
   | redo
 
 pub fn commands() -> List<Command<Action>> {
-  [
+  moves: List<Command<Action>> = [
     Command { id: :next, label: "Choose the next stencil", keys: "n" },
     Command { id: :left, label: "Move it left", keys: "left" },
     Command { id: :right, label: "Move it right", keys: "right" },
@@ -35,9 +36,8 @@ pub fn commands() -> List<Command<Action>> {
     Command { id: :slide_up, label: "Slide the laid stencils up", keys: "shift+up" },
     Command { id: :slide_down, label: "Slide the laid stencils down", keys: "shift+down" },
     Command { id: :cancel, label: "Cancel a drag", keys: "escape" },
-    Command { id: :undo, label: "Undo", keys: "mod+z" },
-    Command { id: :redo, label: "Redo", keys: "mod+shift+z" },
   ]
+  moves + undo_commands(Action.undo, Action.redo)
 }
 
 pub view Toolbar(play: session) {

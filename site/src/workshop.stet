@@ -1,7 +1,6 @@
 // The screen for drawing a picture and having it cut into a puzzle.
 import browser
 import icons { Icon }
-import widgets/shortcuts { Command }
 import widgets/toasts
 import ./corridor { Corridor }
 import ./cutouts { LaidStencil, Swatch, widest_span }
@@ -13,42 +12,13 @@ import ./links
 import ./stencil { Stencil }
 import ./students { student_at }
 import ./workbench { workbench }
-
-type Shortcut = undo | redo
-
-const commands: List<Command<Shortcut>> = [
-  Command { id: :undo, label: "Undo", keys: "mod+z" },
-  Command { id: :redo, label: "Redo", keys: "mod+shift+z" },
-]
-
-fn key_event_of(key: KeyboardEvent) -> KeyEvent {
-  KeyEvent {
-    key: key.key,
-    code: key.code,
-    shift: key.shift_key,
-    ctrl: key.ctrl_key,
-    alt: key.alt_key,
-    meta: key.meta_key,
-    repeat: key.repeat,
-    in_text_field: key.in_text_field,
-  }
-}
+import ./workshop_keys { workshop_keys }
 
 pub view Workshop() {
   live bench = workbench()
-  var listener = shortcuts.Listener()
+  live keys = workshop_keys(on.undo: @bench.undo(), on.redo: @bench.redo())
 
-  fn hear(key: KeyboardEvent) {
-    shortcut = @listener.press(key_event_of(key), commands) else return
-    key.prevent_default()
-    match shortcut {
-      :undo => @bench.undo()
-      :redo => @bench.redo()
-    }
-  }
-
-  // The whole document listens, since the focus may be in the header.
-  <Corridor on.mount={document.on_keydown(key => hear(key))}>
+  <Corridor on.mount={@keys.listen()}>
     view poster() { <Settings bench={@bench}/> }
     view wall() {
       <Easel picture={@bench.picture} on.begin={@bench.begin_stroke()} on.draw={@bench.draw(value)}>
