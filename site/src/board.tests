@@ -16,7 +16,7 @@ fn with_cleo_laid() -> BrowserTab {
   tab
 }
 
-test "the doors follow a drag from the tray, which is one move" {
+test "the doors follow a drag from a card, which is one move" {
   tab = open_tab("/")
   start_drag(tab, :card("Cleo"), :wall(720.0, 180.0))
   expect open_lockers(tab) == [17, 18, 27, 28]
@@ -36,7 +36,7 @@ test "a stencil on the wall stays under the point that it was grabbed by" {
 test "a stencil that's dragged off the wall goes back to its student" {
   tab = with_cleo_laid()
   drag(tab, :wall(300.0, 300.0), :wall(1200.0, 300.0))
-  expect open_lockers(tab) == [] and tab.count(css(".holder.away")) == 0
+  expect open_lockers(tab) == [] and tab.count(css(".stencil-card.is-laid")) == 0
 }
 
 test "a drag that never reaches the wall isn't a move" {
@@ -57,7 +57,7 @@ test "one tap chooses a stencil, a tap on bare lockers lays it, and another turn
   expect open_lockers(tab)[..12] == lockers(2, ["...####", ".########"])
 }
 
-test "a click and Enter each turn the chosen stencil once in the tray" {
+test "a click and Enter each turn the chosen stencil once on its card" {
   tab = open_tab("/")
   tab.click("Ada's stencil")
   expect card_of(tab, "Ada") == "10 wide and 6 high, off the wall"
@@ -135,7 +135,7 @@ test "the held stencil stays the chosen one" {
   expect chosen_name(tab) == "Cleo"
 }
 
-test "a touch from the tray that's interrupted lays nothing" {
+test "a touch from a card that's interrupted lays nothing" {
   tab = open_tab("/")
   cleo = tab.bounding_box("Cleo's stencil")
   tab.finger_down("Cleo's stencil", cleo.width / 2.0, cleo.height / 2.0)

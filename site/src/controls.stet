@@ -11,7 +11,7 @@ pub type Action =
   | up
   | down
   | turn
-  | take_back
+  | take_off
   | pin
   | slide_left
   | slide_right
@@ -29,7 +29,7 @@ pub fn commands() -> List<Command<Action>> {
     Command { id: :up, label: "Move it up", keys: "up" },
     Command { id: :down, label: "Move it down", keys: "down" },
     Command { id: :turn, label: "Turn it", keys: "r" },
-    Command { id: :take_back, label: "Take it off the wall", keys: "backspace" },
+    Command { id: :take_off, label: "Take it off the wall", keys: "backspace" },
     Command { id: :pin, label: "Pin or unpin it", keys: "p" },
     Command { id: :slide_left, label: "Slide the laid stencils left", keys: "shift+left" },
     Command { id: :slide_right, label: "Slide the laid stencils right", keys: "shift+right" },
@@ -44,13 +44,13 @@ pub view Toolbar(play: session) {
   live is_laid = play.game.pieces[play.chosen].is_laid
   live is_pinned = play.game.pieces[play.chosen].is_pinned
   live pin_label = if @is_pinned { "Unpin" } else { "Pin" }
-  live can_clear = play.game.pieces.any(piece => piece.is_laid and not piece.is_pinned)
+  live can_clear = play.game.pieces.any(piece => piece.is_laid_and_unpinned())
 
   <div class="tools">
     <button aria-label="Turn" on.click={play.turn()}>
       <Icon name={icons.rotate_cw_square}/><span class="spare-when-tiny">"Turn"</span>
     </button>
-    <button aria-label="Take off" disabled={not @is_laid} on.click={play.take_back()}>
+    <button aria-label="Take off" disabled={not @is_laid} on.click={play.take_off()}>
       <Icon name={icons.square_minus}/><span class="spare">"Take off"</span>
     </button>
     <button
@@ -68,7 +68,7 @@ pub view Toolbar(play: session) {
     <button aria-label="Redo" disabled={not play.can_redo} on.click={play.redo_move()}>
       <Icon name={icons.redo_2}/><span class="spare">"Redo"</span>
     </button>
-    <button aria-label="Clear" disabled={not @can_clear} on.click={play.start_over()}>
+    <button aria-label="Clear" disabled={not @can_clear} on.click={play.clear()}>
       <Icon name={icons.eraser}/><span class="spare">"Clear"</span>
     </button>
     <button aria-label="Hint" on.click={play.take_hint()}>

@@ -6,7 +6,8 @@ import ./wall { layers_over, open_doors }
 // A stencil keeps its pose while it's off the wall, in its student's hands.
 pub data Piece { stencil: Stencil, is_laid: Bool = false, is_pinned: Bool = false }
 
-pub fn Piece.slides(self) -> Bool { @is_laid and not @is_pinned }
+// These are the stencils that a slide moves, Clear takes off, and a press on the wall can take.
+pub fn Piece.is_laid_and_unpinned(self) -> Bool { @is_laid and not @is_pinned }
 
 pub type Game { pub readonly solution: List<Stencil>, pub readonly pieces: List<Piece> }
   // No move adds a stencil, loses one or changes its shape.
@@ -99,7 +100,7 @@ pub fn Game.lay(edit self, index: Size, pose: Pose) {
   @pieces[index] = Piece { stencil: @pieces[index].stencil.posed(pose), is_laid: true }
 }
 
-pub fn Game.take_back(edit self, index: Size) {
+pub fn Game.take_off(edit self, index: Size) {
   require index < @pieces.size
   claim @pieces[index].is_laid == old @pieces[index].is_pinned
   claim @pieces[index].is_pinned == old @pieces[index].is_pinned
@@ -129,7 +130,7 @@ pub fn Game.has_room_to_slide(self, across: Int, down: Int) -> Bool {
     if piece.is_laid and not piece.is_pinned { stays_on_wall(piece.stencil, across, down) }
   }
 
-  @pieces.all(piece => not piece.slides() or piece.stencil.has_room(across, down))
+  @pieces.all(piece => not piece.is_laid_and_unpinned() or piece.stencil.has_room(across, down))
 }
 
 // Moves the laid stencils that aren't pinned, all together or not at all.
@@ -153,7 +154,7 @@ pub fn Game.slide(edit self, across: Int, down: Int) {
 
   if not @has_room_to_slide(across, down) { return }
   @pieces = @pieces.map(piece => {
-    if not piece.slides() { return piece }
+    if not piece.is_laid_and_unpinned() { return piece }
     Piece { ..piece, stencil: piece.stencil.posed(piece.stencil.pose.shifted(across, down)) }
   })
 }

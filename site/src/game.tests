@@ -27,10 +27,10 @@ test "the picture isn't a win while stencils are left over" {
   expect game.is_won()
 }
 
-test "a stencil that's taken back flips nothing, even when it's turned" {
+test "a stencil that's taken off flips nothing, even when it's turned" {
   var game = two_bars()
   game.lay(0, Pose {})
-  game.take_back(0)
+  game.take_off(0)
   game.turn(0)
   expect game.wall().is_blank()
 }
@@ -46,7 +46,7 @@ test "a pinned stencil can't be moved, turned or taken off until it's unpinned" 
   game.pin(0)
   game.lay(0, Pose { row: 5 })
   game.turn(0)
-  game.take_back(0)
+  game.take_off(0)
   game.clear()
   expect game.pieces[0].is_pinned and game.wall() == Picture.drawn(["###"])
   game.unpin(0)
@@ -76,7 +76,7 @@ test "a slide moves the laid stencils together, or not at all" {
 
 test "a slide leaves a stencil that's pinned or off the wall, and needs no room for it" {
   var game = two_bars().solved()
-  if each(false, true) { game.pin(0) } else { game.take_back(0) }
+  if each(false, true) { game.pin(0) } else { game.take_off(0) }
   left_behind = copy game.pieces[0]
   game.slide(-1, 0)
   expect game.pieces[0] == left_behind and game.pieces[1].stencil.pose == Pose {}
@@ -98,7 +98,7 @@ test "a slide does what moving each square by hand would" (
   var game = Game(placings.map(it => small_shapes[Int(it.0) % small_shapes.size]))
   for index, (_, turns, column, row, standing) in placings {
     game.lay(index, Pose { turns: Int(turns) % 4, column: Int(column) % 10, row: Int(row) % 10 })
-    if standing == :waiting { game.take_back(index) }
+    if standing == :waiting { game.take_off(index) }
     if standing == :pinned { game.pin(index) }
   }
 

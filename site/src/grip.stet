@@ -44,8 +44,9 @@ pub fn stencil_under(game: Game, chosen: Size, point: Point) -> Size? {
 
   var found = List<Size>()
   for index, piece in game.pieces {
-    if piece.is_pinned { continue }
-    if piece.is_laid and piece.stencil.squares().has(point.square()) { found.push(index) }
+    if piece.is_laid_and_unpinned() and piece.stencil.squares().has(point.square()) {
+      found.push(index)
+    }
   }
 
   smallest = try found.min_by(index => game.pieces[index].stencil.squares().size)
@@ -70,15 +71,15 @@ pub type Grip {
 }
   claim every method { @index == old @index and @is_from_card == old @is_from_card }
 
-// A stencil from the tray is held by its middle.
-pub fn Grip.in_tray(game: Game, index: Size, at: Point) -> Grip {
+// A stencil from its card is held by its middle.
+pub fn Grip.from_card(game: Game, index: Size, at: Point) -> Grip {
   claim result.index == index and result.is_from_card
 
   Grip { index, stencil: game.pieces[index].stencil, is_from_card: true, start: at, at }
 }
 
 pub fn Grip.brought_to(game: Game, index: Size, at: Point) -> Grip {
-  Grip { ..Grip.in_tray(game, index, at), is_drag: true, is_from_card: false }
+  Grip { ..Grip.from_card(game, index, at), is_drag: true, is_from_card: false }
 }
 
 pub fn Grip.on_wall(game: Game, index: Size, at: Point) -> Grip {
@@ -128,6 +129,6 @@ pub fn Grip.drop_in(self, edit game: Game) {
   } else if not (@is_from_card and game.pieces[@index].is_laid) {
     // It keeps any turns that it was given on the way.
     game.lay(@index, @stencil.pose)
-    game.take_back(@index)
+    game.take_off(@index)
   }
 }

@@ -20,7 +20,7 @@ test "with no pins, a hint for each stencil is enough to win" (choice: u8, poses
 
 test "a stencil that was taken off its right place is laid again" {
   var game = Game([stencil_of(["###"])]).solved()
-  game.take_back(0)
+  game.take_off(0)
   expect next_hint(game) == Hint { index: 0, advice: :pin_at(Pose {}) }
 }
 
@@ -38,7 +38,7 @@ fn Position.game(self) -> Game {
   for at, (place, pose, is_laid) in @moves {
     index = at % solution.size
     game.lay(index, pose else solution[Int(place) % solution.size].pose)
-    if not is_laid { game.take_back(index) }
+    if not is_laid { game.take_off(index) }
   }
 
   game

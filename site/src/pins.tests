@@ -2,7 +2,10 @@
 import random
 import test_tabs { BrowserTab, css, open_blank_tab, open_tab }
 import ./gestures { drag, press_at, start_drag }
-import ./player { adas_place, attempt_of, card_of, cards, chosen_name, homemade_code, homemade_link, notice_of, open_lockers, pinned_initials, press_keys, saved_after }
+import ./player {
+  adas_place, attempt_of, card_of, cards, chosen_name, homemade_code, homemade_link, notice_of,
+  open_lockers, pinned_initials, press_keys, saved_after,
+}
 
 with test_tabs
 
@@ -78,7 +81,7 @@ test "N, a press on the wall and Clear all pass over a pinned stencil" {
 
   expect open_lockers(tab) == adas_place
   drag(tab, :locker(34), :locker(34))
-  expect tab.count(css(".holder.away")) == 2 and not open_lockers(tab).has(34)
+  expect tab.count(css(".stencil-card.is-laid")) == 2 and not open_lockers(tab).has(34)
   tab.click("Clear")
   expect open_lockers(tab) == adas_place and chosen_name(tab) == "Ben" and tab.is_disabled("Clear")
   tab.click("Ada's stencil")

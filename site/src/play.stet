@@ -42,7 +42,7 @@ view Solving(play: session, children: view()) {
       :up => play.nudge(0, -1)
       :down => play.nudge(0, 1)
       :turn => play.turn()
-      :take_back => play.take_back()
+      :take_off => play.take_off()
       :pin => play.toggle_pin()
       :slide_left => play.slide(-1, 0)
       :slide_right => play.slide(1, 0)

@@ -64,7 +64,7 @@ pub fn tally_of(tab: BrowserTab) -> Text { tab.texts(css(".tally")).join("") }
 
 pub const poster_mark = css(".poster .sticker")
 
-pub const chosen_card = ".holder[aria-current]"
+pub const chosen_card = ".stencil-card[aria-current]"
 
 pub fn chosen_name(tab: BrowserTab) -> Text { tab.texts(css(chosen_card)).join("") }
 
@@ -79,11 +79,11 @@ pub fn card_of(tab: BrowserTab, name: Str) -> Text {
 }
 
 pub fn cards(tab: BrowserTab) -> List<Text> {
-  tab.texts(css(".holder")).map(name => card_of(tab, name))
+  tab.texts(css(".stencil-card")).map(name => card_of(tab, name))
 }
 
 fn pinned_names(tab: BrowserTab) -> List<Text> {
-  tab.texts(css(".holder[aria-description*=pinned]"))
+  tab.texts(css(".stencil-card[aria-description*=pinned]"))
 }
 
 // The first letters of the students whose stencils are pinned.

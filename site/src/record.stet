@@ -74,7 +74,7 @@ pub fn Record.resume(self, take game: Game) -> Game {
   for index, placing in @layout {
     game.unpin(index)
     game.lay(index, placing.pose)
-    if not placing.is_laid { game.take_back(index) }
+    if not placing.is_laid { game.take_off(index) }
     if placing.is_pinned { game.pin(index) }
   }
 

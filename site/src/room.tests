@@ -18,7 +18,7 @@ const windows: List<(Int, Int)> = [
 // gets shorter moves them all if it's scrolled to the bottom.
 fn layout_in(tab: BrowserTab, width: Int, height: Int) -> List<BoundingBox> {
   tab.resize(width, height)
-  boxes = tab.bounding_boxes(css("html, #wall, .holder"))
+  boxes = tab.bounding_boxes(css("html, #wall, .stencil-card"))
   boxes.map(box => BoundingBox { ..box, y: box.y - boxes[0].y })
 }
 
@@ -97,7 +97,7 @@ test "in any window, nothing that's said about a puzzle moves the wall or the ca
 
 // The press goes on to a drag and a release, and nothing moves on the screen at any stage.
 fn expect_still_under(tab: BrowserTab, spot: Spot) {
-  pressable = css("#wall, .holder")
+  pressable = css("#wall, .stencil-card")
   before = tab.bounding_boxes(pressable)
   (start, end) = (on_screen(tab, spot), on_screen(tab, spot, right: 30.0))
   press_at(tab, start)

@@ -72,7 +72,7 @@ pub helper session(puzzle: Puzzle) {
   }
 
   // Every move goes through here. It ends any drag, and isn't a step to undo if it changes nothing.
-  fn play(move: pure fn(edit Game)) {
+  fn make_move(move: pure fn(edit Game)) {
     @held = none
     if catch_up() { return }
     var next = copy @game
@@ -90,7 +90,7 @@ pub helper session(puzzle: Puzzle) {
     if @game.pieces[index].is_pinned {
       refuse_pinned(index)
     } else {
-      play(it => move(edit it, index))
+      make_move(it => move(edit it, index))
     }
   }
 
@@ -140,20 +140,20 @@ pub helper session(puzzle: Puzzle) {
     // This comes first, since another tab may have laid what this one hasn't shown.
     if catch_up() { return }
     first_laid = @game.pieces.find_where(piece => piece.is_laid) else return
-    if not @game.pieces.any(piece => piece.slides()) {
+    if not @game.pieces.any(piece => piece.is_laid_and_unpinned()) {
       refuse_pinned(if @game.pieces[@chosen].is_pinned { @chosen } else { first_laid })
     } else if not @game.has_room_to_slide(across, down) {
       refuse("There's no room to slide that way.")
     } else {
-      play(it => it.slide(across, down))
+      make_move(it => it.slide(across, down))
     }
   }
 
-  pub fn take_back() { move_chosen((edit it, index) => it.take_back(index)) }
+  pub fn take_off() { move_chosen((edit it, index) => it.take_off(index)) }
 
   pub fn toggle_pin() {
     index = @chosen
-    play(it => if it.pieces[index].is_pinned { it.unpin(index) } else { it.pin(index) })
+    make_move(it => if it.pieces[index].is_pinned { it.unpin(index) } else { it.pin(index) })
   }
 
   pub fn take_hint() {
@@ -162,14 +162,14 @@ pub helper session(puzzle: Puzzle) {
     @known = progress.record_of(puzzle)
     hint = next_hint(@game) else return
     @chosen = hint.index
-    play(it => hint.carry_out(edit it))
+    make_move(it => hint.carry_out(edit it))
     if hint.advice is :unpin {
       @notice = "The known solution has {stencil_name(@chosen)} elsewhere."
     }
   }
 
-  pub fn start_over() {
-    play(it => it.clear())
+  pub fn clear() {
+    make_move(it => it.clear())
     choose(@game.unpinned_from(0))
   }
 
@@ -198,8 +198,8 @@ pub helper session(puzzle: Puzzle) {
     if not catch_up() and @history.redo(edit @game) { save() }
   }
 
-  pub fn press_in_tray(pointer: Int, index: Size, at: Point) {
-    if is_free(pointer) { hold(pointer, Grip.in_tray(@game, index, at)) }
+  pub fn press_on_card(pointer: Int, index: Size, at: Point) {
+    if is_free(pointer) { hold(pointer, Grip.from_card(@game, index, at)) }
   }
 
   // A press on bare lockers brings the chosen stencil there, if it isn't on the wall yet.
@@ -238,7 +238,7 @@ pub helper session(puzzle: Puzzle) {
   pub fn let_go(pointer: Int) {
     if pointer != @holding_pointer { return }
     ended = @held.take() else return
-    if ended.is_drag { play(it => ended.drop_in(edit it)) } else if @was_chosen { turn() }
+    if ended.is_drag { make_move(it => ended.drop_in(edit it)) } else if @was_chosen { turn() }
   }
 
   pub fn cancel_drag() { @held = none }

@@ -34,7 +34,7 @@ pub fn fit_of(piece: Piece, traced: [Edge]) -> Fit? {
       and fit.on_trace == traced.filter(edge => runs_along(piece.stencil, edge))
   }
 
-  if piece.is_pinned or not piece.is_laid { return none }
+  if not piece.is_laid_and_unpinned() { return none }
   doors = piece.stencil.footprint()
   Fit { sides: outline_length(doors), on_trace: traced.filter(edge => edge.borders(doors)) }
 }

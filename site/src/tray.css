@@ -1,7 +1,8 @@
 .tray { --rows: 3; display: grid; grid-template-columns: 1fr 1fr; gap: 0.6rem; }
 .crowded { --rows: 4; }
 
-.holder {
+/* Plain `.card` is a class of Stet's look, whose rules would come with the name. */
+.stencil-card {
   --edge: light-dark(var(--frame), #dcebf0);
   position: relative;
   display: grid;
@@ -18,14 +19,14 @@
   -webkit-user-select: none;
 }
 
-.holder[aria-current] { box-shadow: 0 0 0 3px var(--own), var(--lift); }
+.stencil-card[aria-current] { box-shadow: 0 0 0 3px var(--own), var(--lift); }
 .owner { justify-self: start; display: flex; align-items: center; gap: 0.3rem; font-weight: 600; }
 .shape { width: min(100%, var(--wall-size) / var(--rows) - 3.9rem); }
 
 /* A laid stencil's card is an empty slot with a dashed edge, and a pinned one's is tacked shut. */
-.away { background: var(--mortar); box-shadow: none; }
-.away::before { content: ""; position: absolute; inset: 0; border: 2px dashed var(--edge); border-radius: inherit; }
-.pinned::before { border: 1px solid var(--edge); }
+.is-laid { background: var(--mortar); box-shadow: none; }
+.is-laid::before { content: ""; position: absolute; inset: 0; border: 2px dashed var(--edge); border-radius: inherit; }
+.is-pinned::before { border: 1px solid var(--edge); }
 
 .tack {
   position: absolute;
@@ -52,6 +53,6 @@
 
 @media (max-width: 51rem) {
   .tray { display: flex; flex-wrap: wrap; justify-content: center; gap: 0.5rem; }
-  .holder { width: min(25% - 0.4rem, 6rem); padding: 0.25rem; }
+  .stencil-card { width: min(25% - 0.4rem, 6rem); padding: 0.25rem; }
   .shape { width: min(100%, 3.4rem); }
 }

@@ -1,4 +1,4 @@
-// The students wait beside the wall, each with a stencil.
+// The tray beside the wall, which has a card for each student and their stencil.
 import icons { Icon }
 import ./cutouts { Swatch, widest_span }
 import ./game { Piece }
@@ -22,9 +22,9 @@ pub view Tray(play: session) {
     for index, piece in play.game.pieces key index {
       student = student_at(index)
       <button
-        class="plain holder"
-        class.away={piece.is_laid}
-        class.pinned={piece.is_pinned}
+        class="plain stencil-card"
+        class.is-laid={piece.is_laid}
+        class.is-pinned={piece.is_pinned}
         style.--own={student.color}
         aria-label="{student.first_name}'s stencil"
         aria-description={whereabouts(piece)}
@@ -33,10 +33,12 @@ pub view Tray(play: session) {
           if not @is_window_away { play.choose(index) }
           @is_window_away = false
         }
-        on.blur={@is_window_away = Window.find(".holder", "").any(((_, has_focus)) => has_focus)}
+        on.blur={
+          @is_window_away = Window.find(".stencil-card", "").any(((_, has_focus)) => has_focus)
+        }
         on.click={if event.click_count == 0 { activate(index) }}
         on.pointerdown={
-          if event.button == 0 { play.press_in_tray(event.id, index, point_of(event)) }
+          if event.button == 0 { play.press_on_card(event.id, index, point_of(event)) }
         }
         on.pointermove={if play.held is not none { play.drag(event.id, point_of(event)) }}
         on.pointerup={play.let_go(event.id)}

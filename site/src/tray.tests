@@ -26,7 +26,7 @@ test "a swipe or a drag from a laid stencil's card that misses the wall only cho
   tab.click("Redo")
   expect open_lockers(tab) == laid
   drag(tab, :locker(56), card)
-  expect open_lockers(tab) == [] and tab.count(css(".holder.away")) == 0
+  expect open_lockers(tab) == [] and tab.count(css(".stencil-card.is-laid")) == 0
 }
 
 test "a drag from a card that turns, crosses the wall and leaves it is no step, and keeps Redo" {

@@ -23,7 +23,7 @@ test "the wall and all eight stencils fit on the screen together" {
   (width, height) = each((390, 670), (768, 1024), (1280, 650))
   tab = open_tab("/puzzles/24")
   tab.resize(width, height)
-  expect tab.bounding_boxes(css("#wall, .holder, .tools"))
+  expect tab.bounding_boxes(css("#wall, .stencil-card, .tools"))
     .all(box => box.y + box.height <= F64(height))
 }
 
@@ -34,7 +34,7 @@ test "the wall, the trace's line and all eight stencils fit on the screen togeth
   tab.resize(width, height)
   press_keys(tab, "up p left")
   tab.scroll_by(wall, 0.0, -1000.0)
-  expect tab.bounding_boxes(css("#wall, .holder, .tools, #trace-length, #notice"))
+  expect tab.bounding_boxes(css("#wall, .stencil-card, .tools, #trace-length, #notice"))
     .all(box => box.y + box.height <= F64(height))
 
   // Beside the wall, the second switch and the notice don't make the page scroll either.
@@ -55,7 +55,7 @@ test "at any size of window, each stencil is large enough to make out" {
   for width in [320, 600, 816, 817, 900, 992, 993, 1400] {
     for height in [360, 632, 633, 1180] {
       tab.resize(width, height)
-      expect tab.bounding_boxes(css(".holder .swatch")).all(box => box.width >= 40.0)
+      expect tab.bounding_boxes(css(".stencil-card .swatch")).all(box => box.width >= 40.0)
     }
   }
 }
@@ -70,9 +70,9 @@ test "on a narrow phone, the tools are whole, and the cards tell waiting, laid a
   tools = tab.bounding_boxes(css(".tools button"))
   expect tools.size == 7
   expect tools.all(box => box.y == tools[0].y and box.x >= 0.0 and box.x + box.width <= 320.0)
-  expect tab.count(css(".holder.pinned .tack")) == 4
-  expect tab.count(css(".holder.away:not(.pinned)")) == 2 and tab.count(css(".tack")) == 4
-  expect tab.count(css(".holder:not(.away)")) == 2
+  expect tab.count(css(".stencil-card.is-pinned .tack")) == 4
+  expect tab.count(css(".stencil-card.is-laid:not(.is-pinned)")) == 2 and tab.count(css(".tack")) == 4
+  expect tab.count(css(".stencil-card:not(.is-laid)")) == 2
 }
 
 test "the tools keep to one row at any width, whether they offer Pin or Unpin" {
