@@ -1,8 +1,8 @@
 // A wall to draw on, by pointer or by keys.
-import ./grip { Point }
 import ./lockers { Lockers, point_of }
 import ./paths { unit }
 import ./picture { Door, Picture, Square, side }
+import ./point { Point }
 
 // Some doors to open, or to shut. The easel reports these, and never a whole picture, since the one
 // that it shows may be behind another tab's.

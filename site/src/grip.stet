@@ -1,10 +1,8 @@
 // A press on a stencil, from when the pointer goes down until it lifts.
 import ./game { Game, Piece, changes_only }
 import ./picture { Square, side }
+import ./point { Point }
 import ./stencil { Pose, Stencil }
-
-// It's measured in doors, from the wall's top left corner.
-pub data Point { x: F64 = 0.0, y: F64 = 0.0 }
 
 // A press that strays less than this is a tap.
 const tap_reach = 0.25
@@ -12,14 +10,8 @@ const tap_reach = 0.25
 // A stencil that's let go this near the wall still lands on it.
 const wall_reach = 0.6
 
-pub fn Point.square(self) -> Square { Square { column: whole(@x.floor()), row: whole(@y.floor()) } }
-
-fn whole(number: F64) -> Int { number.to_int_clamped(-side, 2 * side) }
-
-fn Point.minus(self, other: Point) -> Point { Point { x: @x - other.x, y: @y - other.y } }
-
-fn Point.is_near_wall(self) -> Bool {
-  min(@x, @y) >= -wall_reach and max(@x, @y) <= F64(side) + wall_reach
+fn is_near_wall(point: Point) -> Bool {
+  min(point.x, point.y) >= -wall_reach and max(point.x, point.y) <= F64(side) + wall_reach
 }
 
 fn half_size(stencil: Stencil) -> Point {
@@ -28,8 +20,8 @@ fn half_size(stencil: Stencil) -> Point {
 
 // The pose that puts a stencil's middle nearest to a point.
 fn centered(stencil: Stencil, middle: Point) -> Pose {
-  corner = middle.minus(half_size(stencil))
-  Pose { ..stencil.pose, column: whole(corner.x.round()), row: whole(corner.y.round()) }
+  corner = middle.minus(half_size(stencil)).nearest_corner()
+  Pose { ..stencil.pose, column: corner.column, row: corner.row }
 }
 
 // Where several stencils overlap, a press takes the chosen one. But it takes one that's wholly
@@ -78,10 +70,14 @@ pub fn Grip.from_card(game: Game, index: Size, at: Point) -> Grip {
   Grip { index, stencil: game.pieces[index].stencil, is_from_card: true, start: at, at }
 }
 
+// A stencil that's brought to bare lockers is held by its middle too, and is a drag from the start.
 pub fn Grip.brought_to(game: Game, index: Size, at: Point) -> Grip {
-  Grip { ..Grip.from_card(game, index, at), is_drag: true, is_from_card: false }
+  claim result.index == index and not result.is_from_card
+
+  Grip { index, stencil: game.pieces[index].stencil, is_drag: true, start: at, at }
 }
 
+// A stencil on the wall is held by the point that was pressed.
 pub fn Grip.on_wall(game: Game, index: Size, at: Point) -> Grip {
   claim result.index == index and not result.is_from_card
 
@@ -92,7 +88,7 @@ pub fn Grip.on_wall(game: Game, index: Size, at: Point) -> Grip {
 
 pub fn Grip.middle(self) -> Point { @at.minus(@offset) }
 
-pub fn Grip.is_over_wall(self) -> Bool { @at.is_near_wall() or @middle().is_near_wall() }
+pub fn Grip.is_over_wall(self) -> Bool { is_near_wall(@at) or is_near_wall(@middle()) }
 
 pub fn Grip.move_to(edit self, at: Point) {
   @at = at

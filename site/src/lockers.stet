@@ -1,8 +1,8 @@
 // The wall of lockers, drawn large or small.
 import page
-import ./grip { Point }
 import ./paths { unit }
 import ./picture { Door, Picture, door_count, side, square_of }
+import ./point { Point }
 import ./puzzles { Paint }
 
 pub const wall_width = side * unit

@@ -1,8 +1,9 @@
 // The state of one puzzle on the screen.
 import extra/undo
 import ./game { Game }
-import ./grip { Grip, Point, stencil_under }
+import ./grip { Grip, stencil_under }
 import ./hints { next_hint }
+import ./point { Point }
 import ./progress
 import ./puzzles { Puzzle }
 import ./sounds
