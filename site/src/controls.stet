@@ -62,10 +62,10 @@ pub view Toolbar(play: session) {
       <Icon name={if @is_pinned { icons.pin_off } else { icons.pin }}/>
       <span class="spare">{@pin_label}</span>
     </button>
-    <button aria-label="Undo" disabled={not play.can_undo} on.click={play.undo_move()}>
+    <button aria-label="Undo" disabled={not play.can_undo} on.click={play.undo()}>
       <Icon name={icons.undo_2}/><span class="spare">"Undo"</span>
     </button>
-    <button aria-label="Redo" disabled={not play.can_redo} on.click={play.redo_move()}>
+    <button aria-label="Redo" disabled={not play.can_redo} on.click={play.redo()}>
       <Icon name={icons.redo_2}/><span class="spare">"Redo"</span>
     </button>
     <button aria-label="Clear" disabled={not @can_clear} on.click={play.clear()}>

@@ -49,8 +49,8 @@ view Solving(play: session, children: view()) {
       :slide_up => play.slide(0, -1)
       :slide_down => play.slide(0, 1)
       :cancel => play.cancel_drag()
-      :undo => play.undo_move()
-      :redo => play.redo_move()
+      :undo => play.undo()
+      :redo => play.redo()
     }
   }
 

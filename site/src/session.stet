@@ -1,23 +1,22 @@
-// The state of one puzzle on the screen.
-import extra/undo
+// One puzzle on the screen: which stencil is chosen, the player's moves, and what's said of them.
+import ./attempt { shared_attempt }
 import ./game { Game }
 import ./grip { Grip, stencil_under }
 import ./hints { next_hint }
 import ./point { Point }
-import ./progress
 import ./puzzles { Puzzle }
 import ./sounds
 import ./students { student_at }
 import ./tracing { fit_of, trace_of }
 
 pub helper session(puzzle: Puzzle) {
-  // Every tab plays the same attempt. This is its record as this tab last saved it or took it in.
-  var known = progress.record_of(puzzle)
+  live attempt = shared_attempt(puzzle, on.change: forget_last_wall())
 
-  pub var game = @known.resume(Game(puzzle.solution))
-
-  // Whether a hint came before this wall. A win wipes that from the record, so it's kept here too.
-  pub var took_hint = @known.took_hint
+  pub live game = @attempt.game
+  pub live is_won = @attempt.is_won
+  pub live took_hint = @attempt.took_hint
+  pub live can_undo = @attempt.can_undo
+  pub live can_redo = @attempt.can_redo
 
   // The stencil that the keys and the buttons act on.
   pub var chosen: Size = 0
@@ -33,56 +32,22 @@ pub helper session(puzzle: Puzzle) {
   // Whether the held stencil was already the chosen one when it was pressed.
   var was_chosen = false
 
-  var history = undo.History<Game>.new()
-
   // The wall shows what letting go would do, but the game doesn't change until then.
   pub live shown = previewed(@game, @held)
 
   pub live traced = trace_of(@game)
   pub live fit = fit_of(@shown.pieces[@chosen], @traced)
 
-  pub live is_won = @game.is_won()
-  pub live can_undo = @history.can_undo()
-  pub live can_redo = @history.can_redo()
-
-  task follow_other_tabs {
-    restart on progress.record_of(puzzle)
-
-    // A win stays on show until Play again.
-    if not @is_won { _ = catch_up() }
-  }
-
-  // Takes in what another tab has done, and returns whether there was anything. A move that finds
-  // something is dropped, since it was meant for a wall that has gone.
-  fn catch_up() -> Bool {
-    progress.read_again()
-    if progress.record_of(puzzle) == @known { return false }
-    resume()
-    true
-  }
-
-  // The steps to undo go too. They could erase another tab's work, or bring back a hinted wall from
-  // an attempt that has ended.
-  fn resume() {
-    @known = progress.record_of(puzzle)
-    @game = @known.resume(Game(puzzle.solution))
-    @took_hint = @known.took_hint
+  // A press and a notice are each about the wall as it was.
+  fn forget_last_wall() {
     @held = none
     @notice = ""
-    @history.clear()
   }
 
-  // Every move goes through here. It ends any drag, and isn't a step to undo if it changes nothing.
+  // Every move goes through here. It ends any drag, even if it changes nothing.
   fn make_move(move: pure fn(edit Game)) {
     @held = none
-    if catch_up() { return }
-    var next = copy @game
-    move(edit next)
-    if next == @game { return }
-    @history.record(@game)
-    @game = next
-    save()
-    sounds.clack(@game.wall().size())
+    if @attempt.add_move(move) { sounds.clack(@game.wall().size()) }
   }
 
   // A move of the chosen stencil, which its pin forbids.
@@ -98,17 +63,10 @@ pub helper session(puzzle: Puzzle) {
   // Another tab may have done away with the reason, so this catches up as a move does.
   fn refuse(reason: Str) {
     @held = none
-    if not catch_up() { @notice = reason }
+    if not @attempt.catch_up() { @notice = reason }
   }
 
   fn refuse_pinned(index: Size) { refuse("{stencil_name(index)} is pinned.") }
-
-  fn save() {
-    @notice = ""
-    @took_hint = @known.took_hint
-    progress.save_move(puzzle, @game)
-    @known = progress.record_of(puzzle)
-  }
 
   pub fn choose(index: Size) {
     if @held is not none or index == @chosen { return }
@@ -139,7 +97,7 @@ pub helper session(puzzle: Puzzle) {
 
   pub fn slide(across: Int, down: Int) {
     // This comes first, since another tab may have laid what this one hasn't shown.
-    if catch_up() { return }
+    if @attempt.catch_up() { return }
     first_laid = @game.pieces.find_where(piece => piece.is_laid) else return
     if not @game.pieces.any(piece => piece.is_laid_and_unpinned()) {
       refuse_pinned(if @game.pieces[@chosen].is_pinned { @chosen } else { first_laid })
@@ -158,9 +116,8 @@ pub helper session(puzzle: Puzzle) {
   }
 
   pub fn take_hint() {
-    if catch_up() { return }
-    progress.save_hint(puzzle)
-    @known = progress.record_of(puzzle)
+    if @attempt.catch_up() { return }
+    @attempt.add_hint()
     hint = next_hint(@game) else return
     @chosen = hint.index
     make_move(it => hint.carry_out(edit it))
@@ -174,29 +131,20 @@ pub helper session(puzzle: Puzzle) {
     choose(@game.unpinned_from(0))
   }
 
-  // The win ended its attempt, so this starts afresh, unless another tab has begun the next one.
   pub fn play_again() {
-    progress.read_again()
-    resume()
-
-    // Only a wall that was saved by hand, or for an older puzzle, can come back won.
-    if @game.is_won() {
-      @game = Game(puzzle.solution)
-      save()
-    }
-
+    @attempt.play_again()
     @chosen = 0
     sounds.clack(@game.wall().size())
   }
 
-  pub fn undo_move() {
+  pub fn undo() {
     @held = none
-    if not catch_up() and @history.undo(edit @game) { save() }
+    @attempt.undo()
   }
 
-  pub fn redo_move() {
+  pub fn redo() {
     @held = none
-    if not catch_up() and @history.redo(edit @game) { save() }
+    @attempt.redo()
   }
 
   pub fn press_on_card(pointer: Int, index: Size, at: Point) {
