@@ -19,14 +19,14 @@ pub view Board(play: session) {
     open={play.shown.wall()}
     dotted={if preferences.shows_dots { play.shown.wrong_doors() } else { Picture.blank() }}
     class="board"
-    class.holding={play.held is not none}
+    class.holding={play.press.is_under_way}
     class.traced={preferences.shows_trace}
-    on.pointerdown={if event.button == 0 { play.press_on_wall(event.id, point_of(event)) }}
-    on.pointermove={if play.held is not none { play.drag(event.id, point_of(event)) }}
-    on.pointerup={play.let_go(event.id)}
-    on.pointercancel={play.lose_pointer(event.id)}
-    on.lostpointercapture={play.lose_pointer(event.id)}
-    on.contextmenu={if play.held is not none { event.prevent_default() }}
+    on.pointerdown={if event.button == 0 { play.press.begin_on_wall(event.id, point_of(event)) }}
+    on.pointermove={if play.press.is_under_way { play.press.move_to(event.id, point_of(event)) }}
+    on.pointerup={play.press.let_go(event.id)}
+    on.pointercancel={play.press.lose_pointer(event.id)}
+    on.lostpointercapture={play.press.lose_pointer(event.id)}
+    on.contextmenu={if play.press.is_under_way { event.prevent_default() }}
   >
     for index in @stack {
       piece = play.shown.pieces[index]
@@ -40,7 +40,7 @@ pub view Board(play: session) {
       }
     }
     if preferences.shows_trace { <Trace traced={play.traced} fit={play.fit}/> }
-    if play.held is some(held) and held.is_drag { <Carried held={held}/> }
+    if play.press.grip is some(held) and held.is_drag { <Carried held={held}/> }
   </Lockers>
 }
 

@@ -1,4 +1,4 @@
-// A press on a stencil, from when the pointer goes down until it lifts.
+// Which stencil a press takes hold of, how it's held, and where it lands when it's let go.
 import ./game { Game, Piece, changes_only }
 import ./picture { Square, side }
 import ./point { Point }

@@ -48,7 +48,7 @@ view Solving(play: session, children: view()) {
       :slide_right => play.slide(1, 0)
       :slide_up => play.slide(0, -1)
       :slide_down => play.slide(0, 1)
-      :cancel => play.cancel_drag()
+      :cancel => play.press.cancel()
       :undo => play.undo()
       :redo => play.redo()
     }

@@ -1,9 +1,9 @@
 // One puzzle on the screen: which stencil is chosen, the player's moves, and what's said of them.
 import ./attempt { shared_attempt }
 import ./game { Game }
-import ./grip { Grip, stencil_under }
+import ./grip { Grip }
 import ./hints { next_hint }
-import ./point { Point }
+import ./press { pressing }
 import ./puzzles { Puzzle }
 import ./sounds
 import ./students { student_at }
@@ -24,29 +24,30 @@ pub helper session(puzzle: Puzzle) {
   // What the player was last told about a move or a hint. The next move or choice ends it.
   pub var notice = ""
 
-  pub var held: Grip? = none
-
-  // Other fingers are ignored while this one holds a stencil.
-  var holding_pointer = 0
-
-  // Whether the held stencil was already the chosen one when it was pressed.
-  var was_chosen = false
+  pub live press = pressing(
+    @game,
+    @chosen,
+    on.choose: set_choice(value),
+    on.turn: turn(),
+    on.drop: drop(value),
+    on.move_pinned: refuse_pinned(value),
+  )
 
   // The wall shows what letting go would do, but the game doesn't change until then.
-  pub live shown = previewed(@game, @held)
+  pub live shown = previewed(@game, @press.grip)
 
   pub live traced = trace_of(@game)
   pub live fit = fit_of(@shown.pieces[@chosen], @traced)
 
   // A press and a notice are each about the wall as it was.
   fn forget_last_wall() {
-    @held = none
+    @press.cancel()
     @notice = ""
   }
 
   // Every move goes through here. It ends any drag, even if it changes nothing.
   fn make_move(move: pure fn(edit Game)) {
-    @held = none
+    @press.cancel()
     if @attempt.add_move(move) { sounds.clack(@game.wall().size()) }
   }
 
@@ -62,16 +63,20 @@ pub helper session(puzzle: Puzzle) {
 
   // Another tab may have done away with the reason, so this catches up as a move does.
   fn refuse(reason: Str) {
-    @held = none
+    @press.cancel()
     if not @attempt.catch_up() { @notice = reason }
   }
 
   fn refuse_pinned(index: Size) { refuse("{stencil_name(index)} is pinned.") }
 
-  pub fn choose(index: Size) {
-    if @held is not none or index == @chosen { return }
+  fn set_choice(index: Size) {
     @chosen = index
     @notice = ""
+  }
+
+  // A stencil that's being pressed stays the chosen one.
+  pub fn choose(index: Size) {
+    if not @press.is_under_way and index != @chosen { set_choice(index) }
   }
 
   pub fn choose_next() {
@@ -79,13 +84,14 @@ pub helper session(puzzle: Puzzle) {
   }
 
   pub fn turn() {
-    if not @game.pieces[@chosen].is_pinned and edit @held is some(held) {
-      held.turn()
-      return
+    if @press.is_under_way and not @game.pieces[@chosen].is_pinned {
+      @press.turn_stencil()
+    } else {
+      move_chosen((edit it, index) => it.turn(index))
     }
-
-    move_chosen((edit it, index) => it.turn(index))
   }
+
+  fn drop(held: Grip) { make_move(it => held.drop_in(edit it)) }
 
   // A stencil that's off the wall is laid on it first.
   pub fn nudge(across: Int, down: Int) {
@@ -138,62 +144,13 @@ pub helper session(puzzle: Puzzle) {
   }
 
   pub fn undo() {
-    @held = none
+    @press.cancel()
     @attempt.undo()
   }
 
   pub fn redo() {
-    @held = none
+    @press.cancel()
     @attempt.redo()
-  }
-
-  pub fn press_on_card(pointer: Int, index: Size, at: Point) {
-    if is_free(pointer) { hold(pointer, Grip.from_card(@game, index, at)) }
-  }
-
-  // A press on bare lockers brings the chosen stencil there, if it isn't on the wall yet.
-  pub fn press_on_wall(pointer: Int, at: Point) {
-    if not is_free(pointer) { return }
-    if stencil_under(@game, @chosen, at) is some(index) {
-      hold(pointer, Grip.on_wall(@game, index, at))
-    } else if not @game.pieces[@chosen].is_laid {
-      hold(pointer, Grip.brought_to(@game, @chosen, at))
-    } else if @game.pieces[@chosen].stencil.squares().has(at.square()) {
-      // Only its pin can have kept the press from taking it.
-      refuse_pinned(@chosen)
-    }
-  }
-
-  // If the same pointer presses again, its release was never reported.
-  fn is_free(pointer: Int) -> Bool { @held is none or pointer == @holding_pointer }
-
-  fn hold(pointer: Int, take new_grip: Grip) {
-    @was_chosen = new_grip.index == @chosen
-    @chosen = new_grip.index
-    @notice = ""
-    @holding_pointer = pointer
-    @held = new_grip
-  }
-
-  pub fn drag(pointer: Int, at: Point) {
-    if pointer != @holding_pointer { return }
-    if edit @held is some(held) { held.move_to(at) }
-    if @held is some(held) and held.is_drag and @game.pieces[held.index].is_pinned {
-      refuse_pinned(held.index)
-    }
-  }
-
-  // One tap chooses a stencil, and a tap on the chosen one turns it.
-  pub fn let_go(pointer: Int) {
-    if pointer != @holding_pointer { return }
-    ended = @held.take() else return
-    if ended.is_drag { make_move(it => ended.drop_in(edit it)) } else if @was_chosen { turn() }
-  }
-
-  pub fn cancel_drag() { @held = none }
-
-  pub fn lose_pointer(pointer: Int) {
-    if pointer == @holding_pointer { cancel_drag() }
   }
 }
 

@@ -38,13 +38,15 @@ pub view Tray(play: session) {
         }
         on.click={if event.click_count == 0 { activate(index) }}
         on.pointerdown={
-          if event.button == 0 { play.press_on_card(event.id, index, point_of(event)) }
+          if event.button == 0 { play.press.begin_on_card(event.id, index, point_of(event)) }
         }
-        on.pointermove={if play.held is not none { play.drag(event.id, point_of(event)) }}
-        on.pointerup={play.let_go(event.id)}
-        on.pointercancel={play.lose_pointer(event.id)}
-        on.lostpointercapture={play.lose_pointer(event.id)}
-        on.contextmenu={if play.held is not none { event.prevent_default() }}
+        on.pointermove={
+          if play.press.is_under_way { play.press.move_to(event.id, point_of(event)) }
+        }
+        on.pointerup={play.press.let_go(event.id)}
+        on.pointercancel={play.press.lose_pointer(event.id)}
+        on.lostpointercapture={play.press.lose_pointer(event.id)}
+        on.contextmenu={if play.press.is_under_way { event.prevent_default() }}
       >
         <span class="owner"><Portrait student={student}/>{student.first_name}</span>
         <span class="shape"><Swatch stencil={piece.stencil} student={student} span={@span}/></span>
