@@ -6,6 +6,7 @@ import ./lockers { Lockers, point_of }
 import ./paths { unit }
 import ./picture { Picture }
 import ./preferences
+import ./press { PressArea }
 import ./session { session }
 import ./students { student_at }
 import ./tracing { Fit }
@@ -15,33 +16,31 @@ pub view Board(play: session) {
   live stack =
     List.filled_by(play.game.pieces.size, index => index).sorted_by(index => index == play.chosen)
 
-  <Lockers
-    open={play.shown.wall()}
-    dotted={if preferences.shows_dots { play.shown.wrong_doors() } else { Picture.blank() }}
-    class="board"
-    class.holding={play.press.is_under_way}
-    class.traced={preferences.shows_trace}
-    on.pointerdown={if event.button == 0 { play.press.begin_on_wall(event.id, point_of(event)) }}
-    on.pointermove={if play.press.is_under_way { play.press.move_to(event.id, point_of(event)) }}
-    on.pointerup={play.press.let_go(event.id)}
-    on.pointercancel={play.press.lose_pointer(event.id)}
-    on.lostpointercapture={play.press.lose_pointer(event.id)}
-    on.contextmenu={if play.press.is_under_way { event.prevent_default() }}
-  >
-    for index in @stack {
-      piece = play.shown.pieces[index]
-      if piece.is_laid and (index == play.chosen or not piece.is_pinned) {
-        <LaidStencil
-          stencil={piece.stencil}
-          student={student_at(index)}
-          is_chosen={index == play.chosen}
-          is_beside_trace={preferences.shows_trace}
-        />
+  <PressArea press={play.press}>
+    <Lockers
+      open={play.shown.wall()}
+      dotted={if preferences.shows_dots { play.shown.wrong_doors() } else { Picture.blank() }}
+      class="board"
+      class.holding={play.press.is_under_way}
+      class.traced={preferences.shows_trace}
+      on.pointerdown={if event.button == 0 { play.press.begin_on_wall(event.id, point_of(event)) }}
+      on.pointermove={}
+    >
+      for index in @stack {
+        piece = play.shown.pieces[index]
+        if piece.is_laid and (index == play.chosen or not piece.is_pinned) {
+          <LaidStencil
+            stencil={piece.stencil}
+            student={student_at(index)}
+            is_chosen={index == play.chosen}
+            is_beside_trace={preferences.shows_trace}
+          />
+        }
       }
-    }
-    if preferences.shows_trace { <Trace traced={play.traced} fit={play.fit}/> }
-    if play.press.grip is some(held) and held.is_drag { <Carried held={held}/> }
-  </Lockers>
+      if preferences.shows_trace { <Trace traced={play.traced} fit={play.fit}/> }
+      if play.press.grip is some(held) and held.is_drag { <Carried held={held}/> }
+    </Lockers>
+  </PressArea>
 }
 
 view Trace(traced: [Edge], fit: Fit?) {

@@ -1,6 +1,7 @@
 // The player's press on a stencil, from when the pointer goes down until it lifts.
 import ./game { Game }
 import ./grip { Grip, stencil_under }
+import ./lockers { point_of }
 import ./point { Point }
 
 // `was_chosen` is whether its stencil was already the chosen one when it was pressed.
@@ -71,4 +72,18 @@ pub helper pressing(
   pub fn lose_pointer(pointer: Int) {
     if @press?.pointer == pointer { cancel() }
   }
+}
+
+// Follows a press that began on one of its children. A child begins one in its `on.pointerdown`,
+// and needs an empty `on.pointermove` too, so that it keeps the pointer beyond its own edges.
+pub view PressArea(press: pressing, children: view()) {
+  <div
+    on.pointermove={if press.is_under_way { press.move_to(event.id, point_of(event)) }}
+    on.pointerup={press.let_go(event.id)}
+    on.pointercancel={press.lose_pointer(event.id)}
+    on.lostpointercapture={press.lose_pointer(event.id)}
+    on.contextmenu={if press.is_under_way { event.prevent_default() }}
+  >
+    children()
+  </div>
 }

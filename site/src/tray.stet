@@ -3,6 +3,7 @@ import icons { Icon }
 import ./cutouts { Swatch, widest_span }
 import ./game { Piece }
 import ./lockers { point_of }
+import ./press { PressArea }
 import ./session { session }
 import ./students { Portrait, student_at }
 
@@ -18,42 +19,40 @@ pub view Tray(play: session) {
     if index == play.chosen { play.turn() } else { play.choose(index) }
   }
 
-  <div class="tray" class.crowded={play.game.pieces.size > 6} role="group" aria-label="Stencils">
-    for index, piece in play.game.pieces key index {
-      student = student_at(index)
-      <button
-        class="plain stencil-card"
-        class.is-laid={piece.is_laid}
-        class.is-pinned={piece.is_pinned}
-        style.--own={student.color}
-        aria-label="{student.first_name}'s stencil"
-        aria-description={whereabouts(piece)}
-        aria-current={if index == play.chosen { "true" }}
-        on.focus={
-          if not @is_window_away { play.choose(index) }
-          @is_window_away = false
-        }
-        on.blur={
-          @is_window_away = Window.find(".stencil-card", "").any(((_, has_focus)) => has_focus)
-        }
-        on.click={if event.click_count == 0 { activate(index) }}
-        on.pointerdown={
-          if event.button == 0 { play.press.begin_on_card(event.id, index, point_of(event)) }
-        }
-        on.pointermove={
-          if play.press.is_under_way { play.press.move_to(event.id, point_of(event)) }
-        }
-        on.pointerup={play.press.let_go(event.id)}
-        on.pointercancel={play.press.lose_pointer(event.id)}
-        on.lostpointercapture={play.press.lose_pointer(event.id)}
-        on.contextmenu={if play.press.is_under_way { event.prevent_default() }}
-      >
-        <span class="owner"><Portrait student={student}/>{student.first_name}</span>
-        <span class="shape"><Swatch stencil={piece.stencil} student={student} span={@span}/></span>
-        if piece.is_pinned { <span class="tack"><Icon name={icons.pin}/></span> }
-      </button>
-    }
-  </div>
+  <PressArea press={play.press}>
+    <div class="tray" class.crowded={play.game.pieces.size > 6} role="group" aria-label="Stencils">
+      for index, piece in play.game.pieces key index {
+        student = student_at(index)
+        <button
+          class="plain stencil-card"
+          class.is-laid={piece.is_laid}
+          class.is-pinned={piece.is_pinned}
+          style.--own={student.color}
+          aria-label="{student.first_name}'s stencil"
+          aria-description={whereabouts(piece)}
+          aria-current={if index == play.chosen { "true" }}
+          on.focus={
+            if not @is_window_away { play.choose(index) }
+            @is_window_away = false
+          }
+          on.blur={
+            @is_window_away = Window.find(".stencil-card", "").any(((_, has_focus)) => has_focus)
+          }
+          on.click={if event.click_count == 0 { activate(index) }}
+          on.pointerdown={
+            if event.button == 0 { play.press.begin_on_card(event.id, index, point_of(event)) }
+          }
+          on.pointermove={}
+        >
+          <span class="owner"><Portrait student={student}/>{student.first_name}</span>
+          <span class="shape">
+            <Swatch stencil={piece.stencil} student={student} span={@span}/>
+          </span>
+          if piece.is_pinned { <span class="tack"><Icon name={icons.pin}/></span> }
+        </button>
+      }
+    </div>
+  </PressArea>
 }
 
 fn whereabouts(piece: Piece) -> Text {
