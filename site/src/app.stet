@@ -20,25 +20,11 @@ claim before hints.next_hint(_) { progress.save_hint called }
 // No note goes around the function that checks the Sound switch.
 claim never uses Speaker.play except [sounds.strike]
 
-// The puzzle that "/" is showing, or last showed.
-var home_puzzle: Puzzle? = none
-
 view School(children: view()) {
-  // A link to the address that's open does nothing, so from a solved puzzle at "/" it names the
-  // next.
-  live is_home_solved = router.segments().is_empty()
-    and @home_puzzle is some(puzzle)
-    and progress.record_of(puzzle).mark != :unsolved
-
   <div class="school">
     // A click here leaves the focus where it was, so that the game still hears its keys.
     <header on.mousedown.prevent={}>
-      <a
-        class="name"
-        href={if @is_home_solved { "/puzzles/{progress.next_number()}" } else { "/" }}
-      >
-        "Open, " <span>"Shut,"</span> " Open"
-      </a>
+      <GameName/>
       <nav>
         <a href="/puzzles" aria-label="Puzzles">
           <Icon name={icons.layout_grid}/><span>"Puzzles"</span>
@@ -60,11 +46,33 @@ view School(children: view()) {
   </div>
 }
 
+// This leads to "/", which opens the next puzzle. But a link to the address that's open does
+// nothing, so once the puzzle there is solved, it leads to the next one by its number.
+view GameName() {
+  live is_home = router.segments().is_empty()
+
+  // As in `Page`, this is the puzzle that was next on arriving at "/". Elsewhere it's none.
+  var number_on_arrival: Int? = none
+
+  // The header stays from screen to screen, so that its links keep the focus. So this var can't
+  // start afresh by itself, as a screen's does.
+  task follow_address {
+    restart on @is_home
+
+    @number_on_arrival = if @is_home { progress.next_number() } else { none }
+  }
+
+  live is_solved = @number_on_arrival is some(number)
+    and progress.record_of(yearbook[number - 1]).mark != :unsolved
+
+  <a class="name" href={if @is_solved { "/puzzles/{progress.next_number()}" } else { "/" }}>
+    "Open, " <span>"Shut,"</span> " Open"
+  </a>
+}
+
 view Page() at "/" in School {
   // This is a var so that a win doesn't whisk the puzzle away.
   var number = progress.next_number()
-
-  task tell_the_header { @home_puzzle = yearbook[@number - 1] }
 
   <title>"Open, Shut, Open"</title>
   <Numbered number={@number}/>
