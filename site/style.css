@@ -1,4 +1,5 @@
 @import "stet/look";
+@import "./room.css";
 
 @palette { color: #1f6478; gray: cool }
 
@@ -17,7 +18,8 @@
   --lift: 0 1px 2px #0002, 0 6px 16px -6px #0004;
 
   /* The wall takes what height the header and the floor leave. */
-  --wall-size: clamp(18rem, min(100svh - 13.5rem, 100vw - 36rem), 52rem);
+  --least-wall-size: 18rem;
+  --wall-size: clamp(var(--least-wall-size), min(100svh - 13.5rem, 100vw - 36rem), 52rem);
 }
 
 h1, h2 { margin: 0; font-family: var(--font-heading); }

@@ -31,7 +31,7 @@
 }
 
 .wall { grid-area: wall; align-self: end; z-index: 1; }
-.panel { grid-area: panel; padding-bottom: 0.3rem; }
+.panel { --panel-foot: 0.3rem; grid-area: panel; padding-bottom: var(--panel-foot); }
 
 .floor {
   grid-area: floor;

@@ -62,12 +62,12 @@ view Solving(play: session, children: view()) {
       <Aids/>
     }
     view floor() {
-      <div class="readings" class.traced={preferences.shows_trace}>
+      <div class="room-for-readings" class.traced={preferences.shows_trace}>
         <p id="standing" role="status">{standing(play.shown)}</p>
         if preferences.shows_trace { <TraceLength play={play}/> }
       </div>
       <Toolbar play={play}/>
-      <p id="notice" role="status">
+      <p id="notice" class="room-for-notice" role="status">
         if not play.notice.is_empty() { <span>{play.notice}</span> }
       </p>
     }

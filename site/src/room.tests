@@ -61,7 +61,7 @@ test "in any window, a cut's stencils and buttons fit the room that's kept for t
   cut_into(tab, each(2, 8))
   for (width, height) in windows {
     tab.resize(width, height)
-    (room, last) = (tab.bounding_box(css(".result-space")), tab.bounding_box("Play it"))
+    (room, last) = (tab.bounding_box(css(".room-for-cut")), tab.bounding_box("Play it"))
     expect last.y + last.height <= room.y + room.height
     grade = tab.bounding_box(css(".difficulty"))
     expect tab.bounding_boxes(css(".swatch"))

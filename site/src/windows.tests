@@ -3,7 +3,10 @@
 import test_tabs { BrowserTab, css, open_tab, wait }
 import ./gestures { wall }
 import ./maker { with_a_staircase }
-import ./player { chosen_card, eye_keys, homemade_link, open_with_reduced_motion, poster_mark, press_keys, take_hints, trace_line, with_saved_marks }
+import ./player {
+  chosen_card, eye_keys, homemade_link, open_with_reduced_motion, poster_mark, press_keys,
+  take_hints, trace_line, with_saved_marks,
+}
 
 with test_tabs
 
@@ -71,7 +74,8 @@ test "on a narrow phone, the tools are whole, and the cards tell waiting, laid a
   expect tools.size == 7
   expect tools.all(box => box.y == tools[0].y and box.x >= 0.0 and box.x + box.width <= 320.0)
   expect tab.count(css(".stencil-card.is-pinned .tack")) == 4
-  expect tab.count(css(".stencil-card.is-laid:not(.is-pinned)")) == 2 and tab.count(css(".tack")) == 4
+  expect tab.count(css(".stencil-card.is-laid:not(.is-pinned)")) == 2
+    and tab.count(css(".tack")) == 4
   expect tab.count(css(".stencil-card:not(.is-laid)")) == 2
 }
 

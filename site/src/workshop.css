@@ -7,10 +7,6 @@ ol { margin: 0; padding-left: 1.2rem; }
 /* There's room for either label, so that Undo and Redo don't move under the pointer. */
 .clearing { min-width: 10.5em; }
 
-/* What these hold changes as a stroke begins. Their heights don't, or the wall would shift under it. */
-#standing { height: 1lh; font-size: min(1em, 4.5vw); }
-.result-space { height: calc(clamp(18rem, var(--wall-size), 21rem) - 0.3rem); }
-
 .result {
   display: flex;
   flex-direction: column;

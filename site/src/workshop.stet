@@ -30,7 +30,7 @@ pub view Workshop() {
       </Easel>
     }
     view panel() {
-      <div class="result-space">
+      <div class="room-for-cut">
         <div class="result">
           if @bench.offered_cut is some(solution) {
             <Finished solution={solution} title={@bench.title}/>
@@ -94,7 +94,7 @@ fn guard_title(handle: EventHandle) {
 }
 
 view Standing(bench: workbench) {
-  <p id="standing" role="status">
+  <p id="standing" class="room-for-line" role="status">
     if bench.doors_lacking > 0 {
       doors = bench.doors_lacking.with_noun("more door", "more doors")
       "Open at least {doors} for {bench.count} stencils."
