@@ -25,6 +25,15 @@
 h1, h2 { margin: 0; font-family: var(--font-heading); }
 p { margin: 0; }
 
+/* A sheet beside the wall, such as the one that says "Solved!". */
+.paper-panel {
+  gap: 0.6rem;
+  padding: 1rem;
+  border-radius: var(--radius);
+  background: var(--paper);
+  box-shadow: var(--lift);
+}
+
 /* The corridor is built of painted blocks. */
 body {
   background:

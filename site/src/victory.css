@@ -1,12 +1,4 @@
-.verdict {
-  display: grid;
-  gap: 0.6rem;
-  padding: 1rem;
-  border-radius: var(--radius);
-  background: var(--paper);
-  box-shadow: var(--lift);
-  animation: arrive 0.4s ease-out;
-}
+.verdict { display: grid; animation: arrive 0.4s ease-out; }
 
 @keyframes arrive { from { opacity: 0; scale: 0.92; } }
 

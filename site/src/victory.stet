@@ -84,7 +84,7 @@ pub view Victory(
       </Lockers>
     }
     view panel() {
-      <div class="verdict">
+      <div class="paper-panel verdict">
         <h2>"Solved!"</h2>
         <p id="attempt">
           if took_hint { "With hints" } else { "Without a hint" }

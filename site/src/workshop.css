@@ -7,16 +7,7 @@ ol { margin: 0; padding-left: 1.2rem; }
 /* There's room for either label, so that Undo and Redo don't move under the pointer. */
 .clearing { min-width: 10.5em; }
 
-.result {
-  display: flex;
-  flex-direction: column;
-  max-height: 100%;
-  gap: 0.6rem;
-  padding: 1rem;
-  border-radius: var(--radius);
-  background: var(--paper);
-  box-shadow: var(--lift);
-}
+.result { display: flex; flex-direction: column; max-height: 100%; }
 
 /* The stencils go at least four to a row, and shrink to fit what height is left. */
 .swatches {

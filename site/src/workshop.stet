@@ -31,7 +31,7 @@ pub view Workshop() {
     }
     view panel() {
       <div class="room-for-cut">
-        <div class="result">
+        <div class="paper-panel result">
           if @bench.offered_cut is some(solution) {
             <Finished solution={solution} title={@bench.title}/>
           } else {
