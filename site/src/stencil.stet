@@ -49,7 +49,7 @@ pub fn Stencil.covering(doors: Picture) -> Stencil? {
     every door in 0..door_count { stencil.covers(door) == doors.has(door) }
   }
 
-  claim if result is some(stencil) { stencil.pose.turns == 0 and fills_its_box(stencil.shape) }
+  claim if result is some(stencil) { stencil.pose.turns == 0 }
 
   squares = doors.squares()
   columns = squares.map(square => square.column)
