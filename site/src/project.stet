@@ -89,6 +89,8 @@ fn Project.exchange(edit self, step: Step) -> Step {
 fn count_of(cut: Str) -> StencilCount? { StencilCount.of((try links.decode(cut)).size) }
 
 // Undoing a cut leaves the drawing, and brings back the earlier cut with its number of stencils.
+// The slider stays if there was no earlier cut, or if it has one stencil, which the slider can't
+// show. The workshop never makes such a cut, but a save that was edited by hand can hold one.
 pub fn undoes_a_cut(before: Project, cut: Text, slider: StencilCount) -> Bool {
   claim result
 
@@ -96,10 +98,10 @@ pub fn undoes_a_cut(before: Project, cut: Text, slider: StencilCount) -> Bool {
   way_back = project.apply(Step { cut })
   project.count = slider
   _ = project.undo(way_back)
-  count = links.decode(before.last_cut)?.size else slider
+  earlier_count = links.decode(before.last_cut)?.size else 0
   project.picture == before.picture
     and project.last_cut == before.last_cut
-    and (project.count == count or count < 2)
+    and project.count == if earlier_count >= 2 { earlier_count } else { slider }
 }
 
 // Undo takes back any step's drawing and cut.
