@@ -7,17 +7,6 @@ test "a stencil in its twin's place stays there" {
   expect next_hint(game) == Hint { index: 1, advice: :pin_at(Pose { turns: 1 }) }
 }
 
-test "with no pins, a hint for each stencil is enough to win" (choice: u8, poses: List<Pose>) {
-  var game = Game(yearbook[Int(choice) % yearbook.size].solution)
-  count = game.pieces.size
-  for index, pose in poses { game.lay(index % count, pose) }
-  for _ in 0..count {
-    if next_hint(game) is some(hint) { hint.carry_out(edit game) }
-  }
-
-  expect game.is_won() and next_hint(game) is none
-}
-
 test "a stencil that was taken off its right place is laid again" {
   var game = Game([stencil_of(["###"])]).solved()
   game.take_off(0)
@@ -44,13 +33,26 @@ fn Position.game(self) -> Game {
   game
 }
 
-test "hints win any link's puzzle, from any position" (position: Position) {
-  var game = position.game()
+fn expect_a_hint_each_wins(take game: Game) {
   for _ in 0..game.pieces.size {
     if next_hint(game) is some(hint) { hint.carry_out(edit game) }
   }
 
   expect game.is_won() and next_hint(game) is none
+}
+
+test "with no pins, a hint for each stencil wins any link's puzzle" (position: Position) {
+  expect_a_hint_each_wins(position.game())
+}
+
+// These have up to eight different shapes, where a generated link has three.
+test "with no pins, a hint for each stencil wins the yearbook's puzzles" (
+  choice: u8,
+  poses: List<Pose>,
+) {
+  var game = Game(yearbook[Int(choice) % yearbook.size].solution)
+  for index, pose in poses { game.lay(index % game.pieces.size, pose) }
+  expect_a_hint_each_wins(game)
 }
 
 // The rule in plain words: a place has room for as many stencils as the known solution puts there.
