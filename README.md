@@ -1,28 +1,76 @@
 # Open, Shut, Open
 
-A puzzle on a wall of a hundred lockers. Each student has a stencil, and flips every door under it.
-Lay all of the stencils so that the open doors match the poster, and then watch the students run
-past one at a time as the picture appears.
+Open, Shut, Open is a puzzle that you play in a browser, on a wall of a hundred lockers. A poster
+beside the wall shows a picture, and a few students each have an oddly shaped stencil. A stencil
+flips every door that it covers, so one opens a door, a second shuts it, and a third opens it again.
+You win by laying all of the stencils so that the open doors match the poster. The students then
+run past one at a time, and the picture appears.
 
-- Drag a stencil from its card to the wall, or from the wall to take it off. Tap one to choose it,
-  and tap the chosen one to turn it.
-- By keyboard, N chooses the next stencil, the arrows lay and move it, R turns it, Backspace takes
-  it off, P pins it, and Ctrl+Z undoes. Shift with an arrow slides the laid stencils together, and
-  leaves any that are pinned.
-- A dot marks each door that's still wrong. Pin the stencils that you're sure of, and the trace
-  outlines what's left for the others. A hint lays and pins one stencil, or unpins one that's out of
-  place, and costs that attempt's star.
-- **Puzzles** has 24, in four grades. The browser remembers your marks and unfinished walls.
-- **Make one** cuts your own drawing into stencils, and gives you a link that holds the puzzle. Undo
-  and Redo, or Ctrl+Z and Ctrl+Shift+Z, go through your strokes and your cuts, and a cleared drawing
-  can be brought back.
+There are 24 puzzles, and a workshop in which to make your own. The page is written in Stet, whose
+pages are experimental, and it has only been tried in Chromium.
 
-It's written in Stet, whose pages are experimental. It has only been tried in Chromium.
+## Win your first puzzle
 
-    stet run --watch    # serves the page, and needs Node 22.15 or later
-    stet test           # some of the tests need Chromium
-    stet prove
-    stet release        # writes site/dist, for a host that serves index.html at every address
+You need Stet, and Node 22.15 or later. Run this in the project's folder:
+
+    stet run --watch
+
+Open http://127.0.0.1:8080/puzzles/1. The poster shows an eye, every door is shut, and Ada, Ben and
+Cleo each have a card with their stencil on it. The line under the wall says "3 stencils to lay · 36
+doors to flip". Now press these keys, where Up, Down, Left and Right are the arrows.
+
+1. Press **R, Up, Left, Left.** That turns Ada's stencil, lays it on the wall and moves it. A large
+   oval of doors opens, and the line says "2 stencils to lay · 8 doors to flip".
+2. Press **N, Up, Right, Down.** That chooses Ben's stencil and lays it on the middle of the oval,
+   where it shuts the doors again. The line says "1 stencil to lay · 4 doors to flip".
+3. Press **N, Up, Right, Right, Down, Down.** Cleo's square opens lockers 45, 46, 55 and 56 once
+   more, and they're the eye's pupil.
+
+The page says "Solved!" and "Without a hint", and the poster gets a gold star. Ada, Ben and Cleo run
+past, and leave a white eye with a blue pupil. Next puzzle takes you on from there.
+
+## How to play
+
+The cards beside the wall are the tray. Drag a stencil from its card to lay it on the wall, and drag
+it off the wall to take it off. Tap a stencil to choose it, and tap the chosen one to turn it. A dot
+marks each door that's still wrong.
+
+You can also play with the buttons under the wall, or with these keys.
+
+| Key | What it does |
+|-|-|
+| N | It chooses the next stencil. |
+| An arrow | It lays the chosen stencil, or moves it by one locker. |
+| R | It turns the chosen stencil. |
+| Backspace | It takes the chosen stencil off the wall. |
+| P | It pins the chosen stencil, or unpins it. |
+| Shift and an arrow | It slides the laid stencils together, and leaves any that are pinned. |
+| Escape | It cancels a drag. |
+| Ctrl+Z and Ctrl+Shift+Z | They undo and redo. |
+
+When you're sure of a stencil, pin it, and it stays put. Then turn on "Trace what's left" to see the
+trace, which is the outline that the other stencils must make. If you're stuck, Hint lays and pins
+one stencil, or unpins one that's out of place. It costs you the gold star for that attempt.
+
+**Puzzles** opens the yearbook, which lists the puzzles in four grades. The browser remembers your
+marks and your unfinished walls.
+
+**Make one** opens the workshop. Drag across the lockers there, which are the easel, to draw a
+picture. Cut it into stencils, and you get a link that holds the whole puzzle, to send to a friend.
+Undo and Redo go through your strokes and your cuts, and a cleared drawing can be brought back.
+
+## What's proved and what's tested
+
+The rules of the puzzle itself are proved, which means that they hold for every input and not just
+for those that someone tried. A door is open exactly when an odd number of stencils cover it, no
+stencil can hang over the wall's edge, and you win exactly when they're all laid and make the
+picture. Every puzzle can be won from any position, and no move shifts a pinned stencil. A mark never
+falls, a saved wall resumes as it was left, and a link gives back the stencils that were put in it.
+
+The page around those rules is only tested. That includes whether a key or a press reaches the right
+rule, what's drawn and heard, saving in the browser, and sharing between tabs. It's also only tested
+that hints lead to a win, and that the workshop finds a way to cut a drawing.
+[The checks in detail](#the-checks-in-detail) says where each proof stops.
 
 ## The rules
 
@@ -148,7 +196,9 @@ There are also limits to the keys, and to what can be seen.
 - In a short window, the line by the tools can be out of sight.
 - In a dark high-contrast theme, the chosen card's name is hard to read.
 
-## What's proved
+## The checks in detail
+
+### What's proved
 
 Each rule below is proved for every input, provided that its code finishes and doesn't crash. The
 files are in site/src.
@@ -180,37 +230,56 @@ that the browser saves it and reads it back.
 | Clear keeps the drawing and the cut that was offered, and Undo leaves them kept. Bring it back is there exactly when something is kept and the easel is blank, and it restores both. | | project |
 | Only one function, `strike`, sends notes to the speaker. | That it's silent while Sound is off. | app |
 
-## What's checked as it runs
+### What's checked as it runs
 
 That a drawing's stencils make that drawing is checked on every cut, and again before the workshop
 offers a saved one. That the cutter finds some is only tested.
 
-## What's only tested
+### What's only tested
 
 Tests check that each of the 24 puzzles makes the picture beside it in site/src/puzzles.txt, and has
 an id of its own. They also check what the page draws and does: dragging, touch, keys, undo, saving,
-the yearbook, the poster's mark, the line under "Solved!", the cards, the trace's lines, the title's
-link, the workshop, and fitting on small screens.
+the yearbook, the poster's mark, the line under "Solved!", the cards, the trace's lines, the game's
+name, the workshop, fitting on small screens, and the example above.
 
-Rules 6 and 10 are tested by examples, and by random moves in two tabs. Rules 7 and 11 are
-tested by examples, and at random against a plain model. A test can't really lose a mouse's release
-or leave the window, so it fires the events that Chromium sends then. For rule 8, a test measures
-where the outlines run. Their colors were only checked by eye.
+- Rules 6 and 10 are tested by examples, and by random moves in two tabs.
+- Rule 7, and rule 11's steps in one tab, are tested by examples, and at random against a plain
+  model. Rule 11's keys are tested with the focus in Title, on the easel, the slider and the buttons,
+  in the header, and nowhere.
+- For rule 8, a test measures where the outlines run. Their colors were only checked by eye.
+- Rule 13 is tested with a stand-in for the speaker, which hears each note. Other tests run the real
+  one, but none can hear what comes out of it.
+- For rule 14, tests measure the wall, the cards and the page in 16 windows, from 240 to 1920 px
+  wide, as what's said and what's offered change. Others press on a scrolled page.
 
-For rule 14, tests measure the wall, the cards and the page in 16 windows, from 240 to 1920 px wide,
-as what's said and what's offered change. Others press on a scrolled page. The keys of rule 11 are tested with the
-focus in Title, on the easel, the slider and the buttons, in the header, and nowhere.
+A test can't really lose a mouse's release or leave the window, so it fires the events that Chromium
+sends then.
 
-Rule 13 is tested with a stand-in for the speaker, which hears each note. Other tests run the real
-one, but none can hear what comes out of it.
+## Working on it
 
-## Stet's parts
+    stet test           # some of the tests need Chromium
+    stet prove
+    stet release        # writes site/dist, for a host that serves index.html at every address
 
-The page uses the look, icons, dialog, toasts and shortcuts, and extra/undo on a puzzle. The
-workshop leaves extra/undo, which keeps whole values, since a step there sets only parts of the
-project, and its way back isn't known until it's taken. The page leaves extra/sortable,
-which reorders lists, since a stencil is dropped anywhere on a grid. It leaves tabs, so that the
-whole yearbook shows at once, and tooltips, since the tools only lose their words at a phone's
-width, where there's no pointer to rest on them. What's said about a pin or a slide goes in a line by
-the tools, and not in a toast, which would pile up under a held key, cover a phone's tray and outlast
-its reason.
+The code is in site/src, and app.stet has the screen for each address. The proved rules are in the
+files that the table above names.
+
+- **A puzzle's screen** is play.stet. Its moves are in session.stet, which leaves the pointer to
+  press.stet, and saving, Undo and other tabs to attempt.stet.
+- **The workshop's screen** is workshop.stet, and its state is in workbench.stet.
+- **Styles** are beside their views. Those that are shared are in site/style.css, and the room that
+  rule 14 keeps is in site/room.css.
+- **Page tests** share the helpers in player.tests, maker.tests and gestures.tests. A test of what
+  fits in a window goes in windows.tests, and one of rule 14 goes in room.tests.
+
+### Stet's parts
+
+The page uses the look, icons, dialog, toasts and shortcuts, and extra/undo on a puzzle. The workshop
+leaves extra/undo, which keeps whole values, since a step there sets only parts of the project, and
+its way back isn't known until it's taken.
+
+The page leaves extra/sortable, which reorders lists, since a stencil is dropped anywhere on a grid.
+It leaves tabs, so that the whole yearbook shows at once, and tooltips, since the tools only lose
+their words at a phone's width, where there's no pointer to rest on them. What's said about a pin or
+a slide goes in a line by the tools, and not in a toast, which would pile up under a held key, cover
+a phone's tray and outlast its reason.

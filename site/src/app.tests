@@ -1,7 +1,7 @@
-import test_tabs { css, open_tab }
+import test_tabs { becomes_true, css, open_tab }
 import ./player {
-  bars_link, chosen_name, dotted_lockers, eye, eye_keys, homemade_link, open_lockers, press_keys,
-  take_hints,
+  attempt_of, bars_link, chosen_name, dotted_lockers, eye, eye_keys, homemade_link, open_lockers,
+  press_keys, standing_of, take_hints,
 }
 
 with test_tabs
@@ -197,4 +197,22 @@ test "of the first eight posters, five have a tip" {
     tab.visit("/puzzles/{number}")
     expect (number, tab.count(css(".poster .tip"))) == (number, Int(number is 1 | 2 | 3 | 4 | 7))
   }
+}
+
+test "README.md's example runs as shown" {
+  tab = open_tab("/puzzles/1")
+  tab.set_frame_rate(10)
+  for (line, keys) in [
+    ("3 stencils to lay · 36 doors to flip", "r up left left"),
+    ("2 stencils to lay · 8 doors to flip", "n up right down"),
+    ("1 stencil to lay · 4 doors to flip", "n up right right down down"),
+  ] {
+    expect standing_of(tab) == line
+    press_keys(tab, keys)
+  }
+
+  expect tab.is_visible("Solved!") and attempt_of(tab) == "Without a hint"
+  expect tab.count(css(".poster .gold")) == 1 and tab.is_visible("Next puzzle")
+  expect becomes_true(10s, () => tab.is_visible("Run in a new order"))
+  expect tab.texts(css(".locker.open:has([fill='#6cc9ff']) text")) == ["45", "46", "55", "56"]
 }
