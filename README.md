@@ -64,8 +64,9 @@ Undo and Redo go through your strokes and your cuts, and a cleared drawing can b
 The rules of the puzzle itself are proved, which means that they hold for every input and not just
 for those that someone tried. A door is open exactly when an odd number of stencils cover it, no
 stencil can hang over the wall's edge, and you win exactly when they're all laid and make the
-picture. Every puzzle can be won from any position, and no move shifts a pinned stencil. A mark never
-falls, a saved wall resumes as it was left, and a link gives back the stencils that were put in it.
+picture. Every puzzle can be won from any position, and no move shifts a pinned stencil. A mark
+never falls, a saved wall resumes as it was left, and a link gives back the stencils that were put
+in it.
 
 The page around those rules is only tested. That includes whether a key or a press reaches the right
 rule, what's drawn and heard, saving in the browser, and sharing between tabs. It's also only tested
@@ -226,7 +227,7 @@ that the browser saves it and reads it back.
 | Only a win earns a mark, and a mark never falls. Once a hint is on a puzzle's record, it stays until a win. A win earns the star exactly when no hint is on record. | That Hint puts a hint on record, and on the right puzzle's. The proof only says that it calls `save_hint` first, and not what that does. | record, app |
 | An unfinished wall is resumed from its record just as it was left, pins and all, and a won one starts afresh. A saved wall that was edited by hand can't put a stencil over an edge. | | record |
 | A link's code gives back the stencils that were put in it, over the same doors. Links with different stencils have different ids, which walls and marks are saved under. | The title and the rest of the address. | links, puzzles |
-| In the workshop, undoing a cut, Clear or Bring it back gives back the drawing and the cut from just before it. Undo and then Redo leave the same drawing and cut, and a cut that was offered still is. Neither changes the title. Undoing a cut leaves the drawing, and sets the slider to the earlier cut's number of stencils. | Undoing a stroke, the order of the steps, what counts as one, catching up with another tab, and that nothing else changes the title. | project |
+| In the workshop, undoing a cut, Clear or Bring it back gives back the drawing and the cut from just before it. Undo and then Redo leave the same drawing and cut, and a cut that was offered still is. Neither changes the title. Undoing a cut leaves the drawing, and sets the slider to the earlier cut's number of stencils, if that's two or more. Otherwise the slider stays. | Undoing a stroke, the order of the steps, what counts as one, catching up with another tab, and that nothing else changes the title. | project |
 | Clear keeps the drawing and the cut that was offered, and Undo leaves them kept. Bring it back is there exactly when something is kept and the easel is blank, and it restores both. | | project |
 | Only one function, `strike`, sends notes to the speaker. | That it's silent while Sound is off. | app |
 
@@ -244,8 +245,8 @@ name, the workshop, fitting on small screens, and the example above.
 
 - Rules 6 and 10 are tested by examples, and by random moves in two tabs.
 - Rule 7, and rule 11's steps in one tab, are tested by examples, and at random against a plain
-  model. Rule 11's keys are tested with the focus in Title, on the easel, the slider and the buttons,
-  in the header, and nowhere.
+  model. Rule 11's keys are tested with the focus in Title, on the easel, the slider and the
+  buttons, in the header, and nowhere.
 - For rule 8, a test measures where the outlines run. Their colors were only checked by eye.
 - Rule 13 is tested with a stand-in for the speaker, which hears each note. Other tests run the real
   one, but none can hear what comes out of it.
@@ -274,9 +275,9 @@ files that the table above names.
 
 ### Stet's parts
 
-The page uses the look, icons, dialog, toasts and shortcuts, and extra/undo on a puzzle. The workshop
-leaves extra/undo, which keeps whole values, since a step there sets only parts of the project, and
-its way back isn't known until it's taken.
+The page uses the look, icons, dialog, toasts and shortcuts, and extra/undo on a puzzle. The
+workshop leaves extra/undo, which keeps whole values, since a step there sets only parts of the
+project, and its way back isn't known until it's taken.
 
 The page leaves extra/sortable, which reorders lists, since a stencil is dropped anywhere on a grid.
 It leaves tabs, so that the whole yearbook shows at once, and tooltips, since the tools only lose
