@@ -2,7 +2,10 @@
 import random
 import test_tabs { BrowserTab, open_tab }
 import ./gestures { press_at }
-import ./player { attempt_of, eye, eye_keys, open_lockers, pinned_initials, press_keys, take_hints, tally_of, unpin_all }
+import ./player {
+  attempt_of, eye, eye_keys, open_lockers, pinned_initials, press_keys, take_hints, tally_of,
+  unpin_all,
+}
 
 with test_tabs
 

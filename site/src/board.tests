@@ -1,6 +1,9 @@
 import test_tabs { BrowserTab, css, open_tab, wait }
 import ./gestures { Spot, drag, point_at, press_at, start_drag, wall }
-import ./player { card_of, chosen_name, dotted_lockers, eye, homemade_link, lockers, open_lockers, open_with_reduced_motion, press_keys, standing_of, tally_of }
+import ./player {
+  card_of, chosen_name, dotted_lockers, eye, homemade_link, lockers, open_lockers,
+  open_with_reduced_motion, press_keys, standing_of, tally_of,
+}
 
 with test_tabs
 

@@ -1,5 +1,8 @@
 import test_tabs { BrowserTab, css, open_tab }
-import ./player { attempt_of, eye_keys, homemade_keys, homemade_link, poster_mark, press_keys, take_hints, tally_of, with_saved_marks }
+import ./player {
+  attempt_of, eye_keys, homemade_keys, homemade_link, poster_mark, press_keys, take_hints, tally_of,
+  with_saved_marks,
+}
 
 with test_tabs
 

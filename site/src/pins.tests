@@ -2,7 +2,10 @@
 import random
 import test_tabs { BrowserTab, css, open_blank_tab, open_tab }
 import ./gestures { drag, press_at, start_drag }
-import ./player { adas_place, attempt_of, card_of, cards, chosen_name, homemade_code, homemade_link, notice_of, open_lockers, pinned_initials, press_keys, saved_after }
+import ./player {
+  adas_place, attempt_of, card_of, cards, chosen_name, homemade_code, homemade_link, notice_of,
+  open_lockers, pinned_initials, press_keys, saved_after,
+}
 
 with test_tabs
 

@@ -1,5 +1,7 @@
 import test_tabs { BrowserTab, css, open_tab }
-import ./player { card_of, chosen_name, dotted_lockers, eye, lockers, open_lockers, press_keys, standing_of }
+import ./player {
+  card_of, chosen_name, dotted_lockers, eye, lockers, open_lockers, press_keys, standing_of,
+}
 import ./samples { stencil_of }
 import ./stencil { Pose }
 

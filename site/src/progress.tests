@@ -1,5 +1,8 @@
 import test_tabs { css, open_blank_tab, open_tab }
-import ./player { bars_link, card_of, eye_keys, open_lockers, press_keys, standing_of, take_hints, tally_of, unpin_all }
+import ./player {
+  bars_link, card_of, eye_keys, open_lockers, press_keys, standing_of, take_hints, tally_of,
+  unpin_all,
+}
 
 with test_tabs
 

@@ -3,7 +3,9 @@
 import test_tabs { BoundingBox, BrowserTab, css, open_tab }
 import ./gestures { Spot, click_and_slip, drag, on_screen, point_at, press_at, scroll_to_bottom }
 import ./maker { cut_into, offered }
-import ./player { is_chosen, lockers_from, notice_of, open_lockers, press_keys, standing_of, trace_line }
+import ./player {
+  is_chosen, lockers_from, notice_of, open_lockers, press_keys, standing_of, trace_line,
+}
 
 with test_tabs
 

@@ -1,7 +1,10 @@
 // Sliding the laid stencils together on the page.
 import test_tabs { BrowserTab, css, open_tab }
 import ./gestures { start_drag }
-import ./player { adas_place, attempt_of, cards, chosen_name, homemade_link, notice_of, open_lockers, pinned_initials, press_keys, saved_after, take_hints, trace_line }
+import ./player {
+  adas_place, attempt_of, cards, chosen_name, homemade_link, notice_of, open_lockers,
+  pinned_initials, press_keys, saved_after, take_hints, trace_line,
+}
 
 with test_tabs
 

@@ -1,5 +1,8 @@
 import test_tabs { BrowserTab, becomes_true, css, open_tab, wait }
-import ./player { attempt_of, bars_link, eye, eye_keys, open_lockers, open_with_reduced_motion, press_keys, standing_of }
+import ./player {
+  attempt_of, bars_link, eye, eye_keys, open_lockers, open_with_reduced_motion, press_keys,
+  standing_of,
+}
 
 with test_tabs
 

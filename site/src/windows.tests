@@ -3,7 +3,10 @@
 import test_tabs { BrowserTab, css, open_tab, wait }
 import ./gestures { wall }
 import ./maker { with_a_staircase }
-import ./player { chosen_card, eye_keys, homemade_link, open_with_reduced_motion, poster_mark, press_keys, take_hints, trace_line, with_saved_marks }
+import ./player {
+  chosen_card, eye_keys, homemade_link, open_with_reduced_motion, poster_mark, press_keys,
+  take_hints, trace_line, with_saved_marks,
+}
 
 with test_tabs
 
